@@ -1,0 +1,29 @@
+# Notes
+
+## Open questions
+SPEC.md leaves these open. Each has the answer that the program gives today.
+
+- **Does a claim end the cover?** No, as in health or accident insurance. A policy can have many
+  claims, and only a lapse ends its cover. For a study of deaths, the data has to lapse the policy
+  on the day after the death.
+- **Is the day of a lapse covered?** No. It's the first day without cover, so a claim on that day
+  isn't counted. The start date and the day of a reinstatement are covered.
+- **When does age nearest birthday change?** Six calendar months after each birthday, and not at
+  the midpoint in days, which can be a day or two away.
+- **What about other dates that don't exist?** The leap-day convention moves them too. That covers
+  the anniversary of a policy that started on 29 February, and a half-birthday such as 31 April.
+- **How long is a year of exposure?** 365.25 days. The days are exact, and are always printed.
+
+## Rules that must always hold
+1. A policy's slices add up to exactly its covered days inside the study. No day is lost, no day is
+   counted twice, and no day of a lapse is counted.
+2. Every day of a slice has the age, policy year and calendar year that the slice is counted under.
+3. Each covered claim inside the study is counted once, in the group that applied on its date. No
+   other claim is counted.
+4. A group never has a claim without exposure.
+5. Leap-day birthdays follow one declared convention throughout the study.
+6. Data that makes no sense is refused, with its file and line. It never turns into a quietly wrong
+   rate.
+
+## Other rules
+- A reinstatement doesn't restart the policy years. They always count from the start date.
