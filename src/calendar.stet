@@ -36,13 +36,11 @@ pub fn months_after(origin: Date, months: Size, leap_day: LeapDay) -> Day? {
   if is_month_too_short and leap_day == :mar1 { date.day_number() + 1 } else { date.day_number() }
 }
 
-pub fn year_of(day: Day) -> Int { Date.from_day_number(day).year }
+pub fn year_of(day: Day) -> time.Year { Date.from_day_number(day).year }
 
-// Returns the first 1 January after `day`, or none if that's after the year 9999.
-pub fn next_new_year(day: Day) -> Day? {
-  claim every other: Day {
-    (year_of(other) > year_of(day)) == (result is some(due) and due <= other)
-  }
+// Returns 31 December of the year that `day` is in.
+pub fn year_end(day: Day) -> Day {
+  claim every other: Day { (year_of(other) <= year_of(day)) == (other <= result) }
 
-  Date.of(year_of(day) + 1, 1, 1)?.day_number()
+  Date { year: year_of(day), month: 12, day: 31 }.day_number()
 }

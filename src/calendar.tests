@@ -29,6 +29,6 @@ test "the end of a long month moves in the same way" {
 test "the calendar ends with the year 9999" {
   expect months_after(date("9999-01-31"), 11, :mar1) == day("9999-12-31")
   expect months_after(date("9999-01-31"), 12, :mar1) is none
-  expect next_new_year(day("9998-01-01")) == day("9999-01-01")
-  expect next_new_year(day("9999-01-01")) is none
+  expect year_end(day("9998-12-31")) == day("9998-12-31")
+  expect year_end(day("9999-01-01")) == day("9999-12-31")
 }
