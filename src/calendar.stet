@@ -44,3 +44,9 @@ pub fn year_end(day: Day) -> Day {
 
   Date { year: year_of(day), month: 12, day: 31 }.day_number()
 }
+
+// A run of days that includes both of its ends.
+pub data Period { first: Day, last: Day } where first <= last
+
+pub fn Period.has(self, day: Int) -> Bool { @first <= day <= @last }
+pub fn Period.days(self) -> Int { @last - @first + 1 }

@@ -1,0 +1,61 @@
+// A policy's history, and the days that it covers.
+import ./calendar { Day, Period }
+import ./groups { Origins }
+
+// A break in cover. `date` is the first day without cover, and `reinstated` the first day back.
+pub data Lapse { date: Day, reinstated: Day? }
+
+pub data Policy { origins: Origins, lapses: List<Lapse> } where is_in_order(lapses)
+
+// Says whether each lapse ends before the next begins. Only the last may have no end.
+pub fn is_in_order(lapses: [Lapse]) -> Bool {
+  every i in 0..lapses.size {
+    match lapses[i].reinstated {
+      some(day) => lapses[i].date <= day and (i + 1 == lapses.size or day <= lapses[i + 1].date)
+      none => i + 1 == lapses.size
+    }
+  }
+}
+
+proof fn dates_rise(lapses: [Lapse], at: Int) {
+  require is_in_order(lapses), 0 <= at < lapses.size
+  claim every later in at..lapses.size { lapses[at].date <= lapses[later].date }
+  decreases lapses.size - at
+
+  if at + 1 < lapses.size { dates_rise(lapses, at + 1) }
+}
+
+fn Lapse.includes(self, day: Day) -> Bool {
+  @date <= day and not (@reinstated is some(back) and back <= day)
+}
+
+pub fn Policy.covers(self, day: Day) -> Bool {
+  @origins.start.day_number() <= day and not @lapses.any(lapse => lapse.includes(day))
+}
+
+// Returns the periods inside `window` that the policy covers, in order.
+pub fn Policy.cover_within(self, window: Period) -> List<Period> {
+  claim every day: Day {
+    result.count(period => period.has(day)) == Int(window.has(day) and @covers(day))
+  }
+
+  var cover = List<Period>(), first = max(@origins.start.day_number(), window.first)
+  for at, lapse in @lapses {
+    invariant first >= @origins.start.day_number() and first >= window.first
+    invariant every day: Day {
+      cover.count(period => period.has(day))
+        == Int(day < first and window.has(day) and @covers(day))
+    }
+
+    invariant every earlier in @lapses[..at] { earlier.reinstated is some(back) and back <= first }
+
+    proof dates_rise(@lapses, at)
+    last = min(lapse.date - 1, window.last)
+    if first <= last { cover.push(Period { first, last }) }
+    reinstated = lapse.reinstated else return cover
+    first = max(first, reinstated)
+  }
+
+  if first <= window.last { cover.push(Period { first, last: window.last }) }
+  cover
+}
