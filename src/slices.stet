@@ -1,0 +1,80 @@
+// Cuts a policy's cover wherever its age, policy year or calendar year changes.
+part proofs/slices
+
+import ./calendar { Day, Period }
+import ./groups { Conventions, Group, Origins }
+import ./policies { Policy }
+
+pub data Study { window: Period, conventions: Conventions }
+
+// A run of covered days that are all in one group.
+pub data Slice { period: Period, group: Group }
+
+// Says whether the study counts `day` as time at risk.
+pub fn Study.is_at_risk(self, policy: Policy, day: Day) -> Bool {
+  @window.has(day) and policy.covers(day)
+}
+
+// Returns the policy's slices, in order of date.
+pub fn Study.slices(self, policy: Policy) -> List<Slice> {
+  // A day at risk is in exactly one slice, and any other day is in none.
+  claim every day: Day { times_counted(result, day) == Int(@is_at_risk(policy, day)) }
+  claim every slice in result { is_labeled_right(slice, policy.origins, @conventions) }
+  claim result.sum(slice => slice.period.days())
+    == days_of(@window).count(day => @is_at_risk(policy, day))
+
+  var slices = List<Slice>()
+  cover = policy.cover_within(@window)
+  for at, period in cover {
+    invariant every day: Day {
+      times_counted(slices, day) == cover[..at].count(done => done.has(day))
+    }
+
+    invariant every slice in slices { is_labeled_right(slice, policy.origins, @conventions) }
+
+    slices.append(cut(period, policy.origins, @conventions))
+  }
+
+  proof slices_add_up(self, policy, slices, _ => true)
+  slices
+}
+
+fn cut(period: Period, origins: Origins, conventions: Conventions) -> List<Slice> {
+  claim every day: Day { times_counted(result, day) == Int(period.has(day)) }
+  claim every slice in result { is_labeled_right(slice, origins, conventions) }
+  claim terminates
+
+  var slices = List<Slice>(), first: Int = period.first
+  while first <= period.last {
+    invariant period.first <= first <= period.last + 1
+    invariant every day: Day {
+      times_counted(slices, day) == Int(period.first <= day < first)
+    }
+
+    invariant every slice in slices { is_labeled_right(slice, origins, conventions) }
+
+    last = min(groups.last_day_in_group(origins, first, conventions), period.last)
+    group = groups.group_on(origins, first, conventions)
+    slices.push(Slice { period: Period { first, last }, group })
+    first = last + 1
+  }
+
+  slices
+}
+
+pub spec fn days_of(period: Period) -> [Day] {
+  claim every day in result { period.first <= day <= period.last }
+
+  range_list(period.first, period.last + 1)
+}
+
+pub spec fn times_counted(slices: [Slice], day: Int) -> Int {
+  slices.count(slice => slice.period.has(day))
+}
+
+// Every day of the slice is in the group that it names.
+pub spec fn is_labeled_right(slice: Slice, origins: Origins, conventions: Conventions) -> Bool {
+  every day in slice.period.first..=slice.period.last {
+    groups.group_on(origins, day, conventions) == slice.group
+  }
+}
