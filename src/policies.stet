@@ -5,7 +5,8 @@ import ./groups { Origins }
 // A break in cover. `date` is the first day without cover, and `reinstated` the first day back.
 pub data Lapse { date: Day, reinstated: Day? }
 
-pub data Policy { origins: Origins, lapses: List<Lapse> } where is_in_order(lapses)
+pub data Policy { origins: Origins, lapses: List<Lapse>, claims: List<Day> = [] }
+  where is_in_order(lapses)
 
 // Says whether each lapse ends before the next begins. Only the last may have no end.
 pub fn is_in_order(lapses: [Lapse]) -> Bool {

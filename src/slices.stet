@@ -15,6 +15,15 @@ pub fn Study.is_at_risk(self, policy: Policy, day: Day) -> Bool {
   @window.has(day) and policy.covers(day)
 }
 
+// What the study does with a claim.
+pub type Verdict = counted(Group) | outside_study | not_covered
+
+pub fn Study.verdict(self, policy: Policy, day: Day) -> Verdict {
+  if not @window.has(day) { return :outside_study }
+  if not policy.covers(day) { return :not_covered }
+  :counted(groups.group_on(policy.origins, day, @conventions))
+}
+
 // Returns the policy's slices, in order of date.
 pub fn Study.slices(self, policy: Policy) -> List<Slice> {
   // A day at risk is in exactly one slice, and any other day is in none.

@@ -1,12 +1,7 @@
-import ./helpers { period, policy }
+import ./helpers { period, policy, study }
 
 fn slice(first: Str, last: Str, age: Int, policy_year: Int, calendar_year: Int) -> Slice {
   Slice { period: period(first, last), group: Group { age, policy_year, calendar_year } }
-}
-
-fn study(first: Str, last: Str) -> Study {
-  conventions = Conventions { age_basis: :last, leap_day: :feb28 }
-  Study { window: period(first, last), conventions }
 }
 
 test "a history is cut at birthdays, anniversaries, year ends and lapses" {

@@ -1,0 +1,164 @@
+// Adds up the exposure and claims of many policies, in a row for each group.
+import ./calendar { Day }
+import ./groups { Group }
+import ./policies { Policy }
+import ./slices { Study }
+
+// Something that the rows can be split by.
+pub type Dimension = age | policy_year | calendar_year
+
+// Identifies a row, by its value for each of the chosen dimensions.
+pub type RowKey = List<Int>
+
+pub data Tally { days: Int = 0, claims: Int = 0 }
+
+pub data Totals {
+  rows: Map<RowKey, Tally> = Map(),
+  claims_outside_study: Int = 0,
+  claims_not_covered: Int = 0,
+}
+
+fn row_key(group: Group, dimensions: [Dimension]) -> RowKey {
+  dimensions.map(dimension => match dimension {
+    :age => group.age
+    :policy_year => group.policy_year
+    :calendar_year => group.calendar_year
+  })
+}
+
+pub fn add_up(study: Study, policies: [Policy], dimensions: [Dimension]) -> Totals {
+  claim is_tally_of(result, study, policies, dimensions)
+
+  // No rate divides by zero, and no claim goes missing.
+  claim result.has_exposure_in_every_row()
+  claim result.claims_seen() == policies.sum(policy => policy.claims.size)
+
+  var totals = Totals {}
+  for at, policy in policies {
+    invariant is_tally_of(totals, study, policies[..at], dimensions)
+    invariant totals.has_exposure_in_every_row()
+    invariant totals.claims_seen() == policies[..at].sum(done => done.claims.size)
+
+    totals.add_exposure(study, policy, dimensions)
+    totals.add_claims(study, policy, dimensions)
+  }
+
+  totals
+}
+
+fn Totals.add_exposure(edit self, study: Study, policy: Policy, dimensions: [Dimension]) {
+  proved require @has_exposure_in_every_row()
+  claim every key: RowKey {
+    @row(key).days == (old self).row(key).days + days_in_row(study, policy, dimensions, key)
+  }
+
+  claim every key: RowKey { @row(key).claims == (old self).row(key).claims }
+  claim @has_exposure_in_every_row() and @claims_seen() == (old self).claims_seen()
+
+  pieces = study.slices(policy)
+  for at, slice in pieces {
+    invariant every key: RowKey {
+      @row(key).days
+        == (old self).row(key).days
+          + pieces[..at].sum(done => if row_key(done.group, dimensions) == key {
+            done.period.days()
+          } else {
+            0
+          })
+    }
+
+    invariant every key: RowKey { @row(key).claims == (old self).row(key).claims }
+    invariant @has_exposure_in_every_row() and @claims_seen() == (old self).claims_seen()
+
+    @rows.get_or_insert(row_key(slice.group, dimensions), Tally {}).days += slice.period.days()
+  }
+
+  prove every key: RowKey {
+    @row(key).days == (old self).row(key).days + days_in_row(study, policy, dimensions, key)
+  } by {
+    slices.slices_add_up(study, policy, pieces, group => row_key(group, dimensions) == key)
+  }
+}
+
+fn Totals.add_claims(edit self, study: Study, policy: Policy, dimensions: [Dimension]) {
+  proved require @has_exposure_in_every_row()
+  proved require every key: RowKey {
+    @row(key).days >= days_in_row(study, policy, dimensions, key)
+  }
+
+  claim every key: RowKey {
+    @row(key).claims == (old self).row(key).claims + claims_in_row(study, policy, dimensions, key)
+  }
+
+  claim every key: RowKey { @row(key).days == (old self).row(key).days }
+  claim @has_exposure_in_every_row()
+  claim @claims_seen() == (old self).claims_seen() + policy.claims.size
+
+  for at, day in policy.claims {
+    invariant every key: RowKey {
+      @row(key).claims
+        == (old self).row(key).claims
+          + policy.claims[..at].count(done => is_in_row(study, policy, done, dimensions, key))
+    }
+
+    invariant every key: RowKey { @row(key).days == (old self).row(key).days }
+    invariant @has_exposure_in_every_row() and @claims_seen() == (old self).claims_seen() + at
+
+    match study.verdict(policy, day) {
+      :counted(group) => {
+        key = row_key(group, dimensions)
+
+        // The claim's own day is exposure in its row.
+        prove slices.days_of(study.window)[day - study.window.first] == day
+        prove days_in_row(study, policy, dimensions, key) > 0
+        @rows.get_or_insert(key, Tally {}).claims += 1
+      }
+      :outside_study => @claims_outside_study += 1
+      :not_covered => @claims_not_covered += 1
+    }
+  }
+}
+
+// Each row has what you'd get by going through the days and the claims one at a time.
+spec fn is_tally_of(
+  totals: Totals,
+  study: Study,
+  policies: [Policy],
+  dimensions: [Dimension],
+) -> Bool {
+  every key: RowKey {
+    totals.row(key).days == policies.sum(policy => days_in_row(study, policy, dimensions, key))
+      and totals.row(key).claims
+        == policies.sum(policy => claims_in_row(study, policy, dimensions, key))
+  }
+}
+
+spec fn Totals.has_exposure_in_every_row(self) -> Bool {
+  every _, row in @rows { row.days > 0 }
+}
+
+spec fn Totals.claims_seen(self) -> Int {
+  @rows.values().sum(row => row.claims) + @claims_outside_study + @claims_not_covered
+}
+
+spec fn Totals.row(self, key: RowKey) -> Tally { @rows.get(key) else Tally {} }
+
+// The policy is at risk on this day, in a group that belongs to this row.
+spec fn is_in_row(
+  study: Study,
+  policy: Policy,
+  day: Day,
+  dimensions: [Dimension],
+  key: RowKey,
+) -> Bool {
+  study.is_at_risk(policy, day)
+    and row_key(groups.group_on(policy.origins, day, study.conventions), dimensions) == key
+}
+
+spec fn days_in_row(study: Study, policy: Policy, dimensions: [Dimension], key: RowKey) -> Int {
+  slices.days_of(study.window).count(day => is_in_row(study, policy, day, dimensions, key))
+}
+
+spec fn claims_in_row(study: Study, policy: Policy, dimensions: [Dimension], key: RowKey) -> Int {
+  policy.claims.count(day => is_in_row(study, policy, day, dimensions, key))
+}

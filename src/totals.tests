@@ -1,0 +1,36 @@
+import ./helpers { policy, study }
+
+fn in_2021(policies: [Policy], dimensions: [Dimension]) -> Totals {
+  add_up(study("2021-01-01", "2021-12-31"), policies, dimensions)
+}
+
+test "a claim on a birthday or an anniversary is in the new group" {
+  claims = ["2021-03-09", "2021-03-10", "2021-06-14", "2021-06-15"]
+  totals = in_2021([policy("1980-06-15", "2020-03-10", claims: claims)], [:age, :policy_year])
+  expect totals.rows.size == 3
+  expect totals.rows[[40, 1]] == Tally { days: 68, claims: 1 }
+  expect totals.rows[[40, 2]] == Tally { days: 97, claims: 2 }
+  expect totals.rows[[41, 2]] == Tally { days: 200, claims: 1 }
+}
+
+test "policies in one group share a row" {
+  totals = in_2021(
+    [
+      policy("1980-06-15", "2020-03-10", claims: ["2021-02-01", "2021-02-01"]),
+      policy("1955-01-01", "2021-12-01", claims: ["2021-12-31"]),
+    ],
+    [:calendar_year],
+  )
+
+  expect totals.rows.size == 1
+  expect totals.rows[[2021]] == Tally { days: 396, claims: 3 }
+}
+
+test "a claim without cover, or outside the study, is set aside" {
+  claims = ["2020-12-31", "2021-03-09", "2021-04-01", "2021-04-30", "2021-05-01", "2022-01-01"]
+  lapsed = policy("1980-06-15", "2021-03-10", [("2021-04-01", "2021-05-01")], claims)
+  totals = in_2021([lapsed], [:policy_year])
+  expect totals.rows[[1]] == Tally { days: 267, claims: 1 }
+  expect totals.claims_not_covered == 3
+  expect totals.claims_outside_study == 2
+}
