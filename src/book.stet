@@ -1,0 +1,116 @@
+// Reads the book of business from CSV, and refuses any history that makes no sense.
+import csv
+import time { Date }
+import ./calendar { Day }
+import ./groups { Origins }
+import ./policies { Lapse, Policy }
+
+pub type Book {
+  pub readonly policies: List<Policy> = [],
+  positions: Map<Text, Size> = Map(),  // Where each id's policy is in the list.
+}
+
+pub data BadLine { line: Int, problem: Problem }
+
+pub type Problem =
+  | not_csv(csv.ErrorKind)
+  | missing_column(Text)
+  | bad_date(column: Text, cell: Text)
+  | blank_id
+  | repeated_id(Text)
+  | unknown_id(Text)
+  | starts_before_birth
+  | lapses_before_start
+  | lapses_out_of_order
+
+pub fn Problem.message(self) -> Text {
+  match self {
+    :not_csv(kind) => "{kind.message()}"
+    :missing_column(name) => "the header has no column called {name}"
+    :bad_date(column, cell) => "{column} needs a real date, as YYYY-MM-DD, but has \"{cell}\""
+    :blank_id => "the policy has no id"
+    :repeated_id(id) => "policy \"{id}\" is on an earlier line too"
+    :unknown_id(id) => "policy \"{id}\" isn't in the file of policies"
+    :starts_before_birth => "the policy starts before the birth"
+    :lapses_before_start => "the policy lapses before it starts"
+    :lapses_out_of_order => "lapses and reinstatements have to take turns, in order of date"
+  }
+}
+
+pub fn read_policies(policies_csv: Str) -> Book {
+  var book = Book {}
+  each_row(policies_csv, ["policy", "birth", "start", "lapse", "reinstatement"], row => {
+    id = cell(row, "policy")
+    if id.is_empty() { fail Problem.blank_id }
+    if book.positions.has(id) { fail Problem.repeated_id(id) }
+    book.positions[id] = book.policies.size
+    book.policies.push(read_policy(row))
+  })
+
+  book
+}
+
+pub fn Book.read_claims(edit self, claims_csv: Str) {
+  each_row(claims_csv, ["policy", "date"], row => {
+    id = cell(row, "policy")
+    position = @positions.get(id) else fail Problem.unknown_id(id)
+    @policies[position].claims.push(parse_date(cell(row, "date"), "date").day_number())
+  })
+}
+
+pub fn Book.find(self, id: Str) -> read Policy? { @policies[try @positions.get(id)] }
+
+fn read_policy(row: csv.Reader) -> Policy {
+  birth = parse_date(cell(row, "birth"), "birth")
+  start = parse_date(cell(row, "start"), "start")
+  if start < birth { fail Problem.starts_before_birth }
+
+  lapse_days = read_days(row, "lapse")
+  reinstatements = read_days(row, "reinstatement")
+  if lapse_days.any(day => day < start.day_number()) { fail Problem.lapses_before_start }
+  lapses = List.filled_by(lapse_days.size, i => Lapse {
+    date: lapse_days[i],
+    reinstated: reinstatements.get(i),
+  })
+
+  if reinstatements.size > lapses.size or not policies.is_in_order(lapses) {
+    fail Problem.lapses_out_of_order
+  }
+
+  Policy { origins: Origins { birth, start }, lapses }
+}
+
+// Reads a cell that has any number of dates, with semicolons between them.
+fn read_days(row: csv.Reader, column: Str) -> List<Day> {
+  dates = cell(row, column)
+  if dates.is_empty() { return [] }
+  dates.split(';').map(text => parse_date(text.trim(), column).day_number())
+}
+
+fn parse_date(text: Str, column: Str) -> Date {
+  Date.parse(text) else fail Problem.bad_date(column, text)
+}
+
+fn cell(row: csv.Reader, column: Str) -> Str {
+  text = row.get(column) else panic("each_row has checked the header for this column")
+  text.trim()
+}
+
+// Every column is required, even if its cells may be blank. Otherwise a misspelled "lapse" would
+// leave every policy in force.
+fn each_row(text: Str, columns: [Str], handle: fn(csv.Reader) fails Problem) {
+  var rows = csv.named_reader(text, ',') catch e { fail not_csv(e) }
+  for column in columns {
+    if not rows.names.has(column) {
+      fail BadLine { line: rows.line, problem: :missing_column(column) }
+    }
+  }
+
+  while (rows.next() catch e { fail not_csv(e) }) {
+    handle(rows) catch problem { fail BadLine { line: rows.line, problem } }
+  }
+}
+
+fn not_csv(error: csv.ParseError) -> BadLine {
+  BadLine { line: error.line, problem: :not_csv(error.kind) }
+}

@@ -1,0 +1,99 @@
+import tasks
+import ./helpers { policy }
+
+const header = "policy,birth,start,lapse,reinstatement\n"
+
+// Returns why the files are refused, or "" if they aren't.
+fn refusal(policies_csv: Str, claims_csv: Str = "policy,date\n") -> Text {
+  {
+    var book = read_policies(policies_csv)
+    book.read_claims(claims_csv)
+  } catch e {
+    return "{e.line}: {e.problem.message()}"
+  }
+
+  ""
+}
+
+test "policies are read with their lapses and claims" {
+  var book = read_policies(
+    header
+      + "A,1980-06-15,2020-03-10,,\nB,1990-01-01,2020-01-01,2020-05-01; 2021-01-01,2020-06-01\n"
+  )
+
+  book.read_claims("policy,date\nB,2021-02-01\nB,2020-02-01\n")
+  lapses = [("2020-05-01", "2020-06-01"), ("2021-01-01", "")]
+  expect book.find("A") == policy("1980-06-15", "2020-03-10")
+  expect book.find("B") == policy("1990-01-01", "2020-01-01", lapses, ["2021-02-01", "2020-02-01"])
+  expect book.find("a") is none
+}
+
+test "a spreadsheet's export is read, with its columns in any order" {
+  book = read_policies(
+    "\u{feff}start,name,policy,reinstatement,lapse,birth\r\n2020-03-10,\"Lee, Ann\", A ,, ,1980-06-15\r\n"
+  )
+
+  expect book.find("A") == policy("1980-06-15", "2020-03-10")
+}
+
+test "a header has to have every column" {
+  expect refusal("policy,birth,start,lapsed,reinstatement\n")
+    == "1: the header has no column called lapse"
+  expect refusal(header, "") == "1: the header has no column called policy"
+  expect refusal(header) == ""
+}
+
+test "a bad date is refused" {
+  expect refusal(header + "A,1981-02-29,2020-03-10,,")
+    == `2: birth needs a real date, as YYYY-MM-DD, but has "1981-02-29"`
+  expect refusal(header + "\nA,1980-06-15,,,")
+    == `3: start needs a real date, as YYYY-MM-DD, but has ""`
+  expect refusal(header + "A,1980-06-15,2020-03-10,2021-01-01;,")
+    == `2: lapse needs a real date, as YYYY-MM-DD, but has ""`
+  expect refusal(header + "A,1980-06-15,2020-03-10,,", "policy,date\nA,1/2/2021")
+    == `2: date needs a real date, as YYYY-MM-DD, but has "1/2/2021"`
+}
+
+test "an id names exactly one policy" {
+  row = "A,1980-06-15,2020-03-10,,\n"
+  expect refusal(header + " ,1980-06-15,2020-03-10,,") == "2: the policy has no id"
+  expect refusal(header + row + row) == `3: policy "A" is on an earlier line too`
+  expect refusal(header + row, "policy,date\nB,2021-01-01")
+    == `2: policy "B" isn't in the file of policies`
+}
+
+test "a history can't begin before the birth or lapse before the start" {
+  expect refusal(header + "A,2020-03-11,2020-03-10,,") == "2: the policy starts before the birth"
+  expect refusal(header + "A,1980-06-15,2020-03-10,2020-03-09,")
+    == "2: the policy lapses before it starts"
+  expect refusal(header + "A,2020-03-10,2020-03-10,2020-03-10;2020-03-10,2020-03-10") == ""
+}
+
+test "lapses and reinstatements have to take turns" {
+  cells = each(
+    ",2021-01-01",
+    "2021-01-02,2021-01-01",
+    "2021-01-01;2021-02-01,",
+    "2021-01-01,2021-02-01;2021-03-01",
+    "2021-01-01;2021-02-01,2021-02-02",
+    "2021-03-01;2021-01-01,2021-04-01;2021-02-01",
+  )
+
+  expect refusal(header + "A,1980-06-15,2020-03-10,{cells}")
+    == "2: lapses and reinstatements have to take turns, in order of date"
+}
+
+test "a row that's cut short is refused" {
+  expect refusal(header + "A,1980-06-15,2020-03-10")
+    == "2: a row has a different number of cells than the header"
+}
+
+test "a damaged file is read or refused, and never panics or hangs" (position: u16, new_byte: u8?) {
+  var input = concat([header, "\"A\",1980-02-29,2020-03-10,2021-01-01;2022-01-01,2021-02-01\n"])
+  index = Int(position) % input.size
+  if new_byte is some(byte) { input[index] = byte } else { input.truncate(index) }
+  _ = tasks.isolated(
+    limits: tasks.Limits { cpu: :total(1s), memory: 1 << 28 },
+    () => refusal(input.utf8_lossy(), "policy,date\nA,2021-03-01\n").size,
+  )
+}
