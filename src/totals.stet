@@ -10,7 +10,7 @@ pub type Dimension = age | policy_year | calendar_year
 // Identifies a row, by its value for each of the chosen dimensions.
 pub type RowKey = List<Int>
 
-pub data Tally { days: Int = 0, claims: Int = 0 }
+pub data Tally { days: Size = 0, claims: Size = 0 }
 
 pub data Totals {
   rows: Map<RowKey, Tally> = Map(),
@@ -44,6 +44,11 @@ pub fn add_up(study: Study, policies: [Policy], dimensions: [Dimension]) -> Tota
   }
 
   totals
+}
+
+pub fn Totals.grand_total(self) -> Tally {
+  rows = @rows.values()
+  Tally { days: rows.sum(row => row.days), claims: rows.sum(row => row.claims) }
 }
 
 fn Totals.add_exposure(edit self, study: Study, policy: Policy, dimensions: [Dimension]) {
