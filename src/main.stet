@@ -19,7 +19,10 @@ data Options {
   age: AgeBasis = :last,       // which birthday gives the age
   leap_day: LeapDay = :feb28,  // where 29 February falls in a common year
   by: List<Dimension>,         // what to split the rows by; without this, age and policy year
-} where from <= to, "--from is after --to"
+  trace: Text?,                // print this policy's slices and claims, in place of the totals
+}
+  where from <= to, "--from is after --to",
+    trace is none or by.is_empty(), "--trace shows every slice, so it doesn't take --by"
 
 Options is cli.Cli {
   policies as "POLICIES",
@@ -32,7 +35,7 @@ Options is cli.Cli {
 }
 
 // The ways that a run can fail. Each one holds the message for the user.
-type Failure = bad_data(Text) | read_failed(Text) | write_failed(Text)
+type Failure = bad_data(Text) | unknown_policy(Text) | read_failed(Text) | write_failed(Text)
 
 fn Options.study(self) -> Study {
   Study {
@@ -62,11 +65,20 @@ fn read_book(policies: cli.File, claims: cli.File) -> Book {
   business
 }
 
-fn run(options: Options) {
-  business = read_book(options.policies, options.claims)
+fn answer(options: Options, business: Book) -> Text {
   study = options.study()
+  if options.trace is some(id) {
+    policy = business.find(id)
+      else fail Failure.unknown_policy("there's no policy \"{id}\" in {options.policies.text()}")
+    return report.of_policy(study, id, policy)
+  }
+
   dimensions = options.dimensions()
-  output = report.of_totals(study, dimensions, totals.add_up(study, business.policies, dimensions))
+  report.of_totals(study, dimensions, totals.add_up(study, business.policies, dimensions))
+}
+
+fn run(options: Options) {
+  output = answer(options, read_book(options.policies, options.claims))
   io.with_stdout(printer => printer(output)) catch e {
     fail Failure.write_failed("the output is incomplete: {e.text()}")
   }
@@ -82,7 +94,7 @@ fn main() -> u8 {
   run(options) catch failure {
     return match failure {
       :bad_data(message) => report_error(1, message)
-      :read_failed(message) => report_error(2, message)
+      :unknown_policy(message) | :read_failed(message) => report_error(2, message)
       :write_failed(message) => report_error(3, message)
     }
   }

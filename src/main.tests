@@ -80,6 +80,48 @@ test "a study with no exposure has no rate" with scenarios {
   })
 }
 
+test "a trace shows one policy's slices and claims" with scenarios {
+  expected = """
+    Study from 2023-01-01 to 2024-12-31, by age last birthday.
+    In a common year, 29 February falls on 28 February.
+
+    Policy P2: born 1980-02-29, started 2021-09-01
+    Lapsed 2023-04-01, reinstated 2023-07-01
+    Lapsed 2024-10-01
+
+          from          to  age  policy_year  calendar_year  days
+    2023-01-01  2023-02-27   42            2           2023    58
+    2023-02-28  2023-03-31   43            2           2023    32
+    2023-07-01  2023-08-31   43            2           2023    62
+    2023-09-01  2023-12-31   43            3           2023   122
+    2024-01-01  2024-02-28   43            3           2024    59
+    2024-02-29  2024-08-31   44            3           2024   185
+    2024-09-01  2024-09-30   44            4           2024    30
+         total                                                548
+
+    Claim on 2023-02-28: counted at age 43, policy year 2
+    Claim on 2023-05-20: not covered
+
+    """
+
+  with_sample(() => {
+    expect run_command("{sample_study} --trace P2") == CommandResult { stdout: expected }
+    expect run_command("{sample_study} --trace P2 --leap-day mar1").stdout
+      .contains("Claim on 2023-02-28: counted at age 42, policy year 2\n")
+    expect run_command("{sample_study} --trace P1").stdout
+      .contains("Claim on 2022-08-19: outside the study\n")
+  })
+}
+
+test "a trace needs a policy that exists, and no --by" with scenarios {
+  with_sample(() => {
+    expect run_command("{sample_study} --trace P9")
+      == refused(2, `there's no policy "P9" in policies.csv`)
+    expect run_command("{sample_study} --trace P1 --by age")
+      == refused(2, "--trace shows every slice, so it doesn't take --by (see --help)")
+  })
+}
+
 test "bad data is refused with its file and line, and prints no figures" with scenarios {
   with_sample(() => {
     write_file("claims.csv", "policy,date\nP1,2023-01-01\nP9,2023-01-01\n")

@@ -1,8 +1,10 @@
 // Lays out a study's results as text.
+import printf
 import time { Date }
 import unicode
 import ./calendar { Day }
-import ./slices { Study }
+import ./policies { Policy }
+import ./slices { Slice, Study, Verdict }
 import ./totals { Dimension, Tally, Totals }
 
 type Years = Decimal(4)
@@ -29,10 +31,64 @@ pub fn of_totals(study: Study, dimensions: [Dimension], totals: Totals) -> Text 
     {declaration(study)}
     A year is 365.25 days, and a rate is claims per year.
 
-    {unicode.format_table(rows, List.filled(rows[0].size, unicode.Align.right))}
+    {aligned(rows)}
     Claims: {all.claims} counted, {totals.claims_not_covered} not covered, {totals.claims_outside_study} outside the study
 
     """
+}
+
+// Shows one policy's history, its slices, and what became of each of its claims.
+pub fn of_policy(study: Study, id: Str, policy: Policy) -> Text {
+  var text = "{declaration(study)}\n\n{history(id, policy)}\n{slice_table(study.slices(policy))}"
+  if not policy.claims.is_empty() { text.add("\n") }
+  for day in policy.claims.sorted() {
+    text.add("Claim on {date(day)}: {describe(study.verdict(policy, day))}\n")
+  }
+
+  text
+}
+
+fn history(id: Str, policy: Policy) -> Text {
+  name = printf.replace_control_chars(id)
+  var text = "Policy {name}: born {policy.origins.birth}, started {policy.origins.start}\n"
+  for lapse in policy.lapses {
+    text.add("Lapsed {date(lapse.date)}")
+    if lapse.reinstated is some(day) { text.add(", reinstated {date(day)}") }
+    text.add("\n")
+  }
+
+  text
+}
+
+fn slice_table(slices: [Slice]) -> Text {
+  var rows: List<List<Text>> = [["from", "to", "age", "policy_year", "calendar_year", "days"]]
+  for slice in slices {
+    Slice { period, group } = slice
+    rows.push([
+      "{date(period.first)}",
+      "{date(period.last)}",
+      "{group.age}",
+      "{group.policy_year}",
+      "{group.calendar_year}",
+      "{period.days()}",
+    ])
+  }
+
+  rows.push(["total", "", "", "", "", "{slices.sum(slice => slice.period.days())}"])
+  aligned(rows)
+}
+
+fn describe(verdict: Verdict) -> Text {
+  match verdict {
+    :counted(group) => "counted at age {group.age}, policy year {group.policy_year}"
+    :not_covered => "not covered"
+    :outside_study => "outside the study"
+  }
+}
+
+// Lines the rows up under the first, which has the headings.
+fn aligned(rows: [List<Text>]) -> Text {
+  unicode.format_table(rows, List.filled(rows[0].size, unicode.Align.right))
 }
 
 // Every output begins with this, so that no figure is read without its conventions.
