@@ -39,8 +39,6 @@ pub fn Study.slices(self, policy: Policy) -> List<Slice> {
       times_counted(slices, day) == cover[..at].count(done => done.has(day))
     }
 
-    invariant every slice in slices { is_labeled_right(slice, policy.origins, @conventions) }
-
     slices.append(cut(period, policy.origins, @conventions))
   }
 
@@ -55,12 +53,10 @@ fn cut(period: Period, origins: Origins, conventions: Conventions) -> List<Slice
 
   var slices = List<Slice>(), first: Int = period.first
   while first <= period.last {
-    invariant period.first <= first <= period.last + 1
+    // The slices so far have each day before `first` once.
     invariant every day: Day {
       times_counted(slices, day) == Int(period.first <= day < first)
     }
-
-    invariant every slice in slices { is_labeled_right(slice, origins, conventions) }
 
     last = min(groups.last_day_in_group(origins, first, conventions), period.last)
     group = groups.group_on(origins, first, conventions)

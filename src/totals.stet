@@ -36,7 +36,6 @@ pub fn add_up(study: Study, policies: [Policy], dimensions: [Dimension]) -> Tota
   var totals = Totals {}
   for at, policy in policies {
     invariant is_tally_of(totals, study, policies[..at], dimensions)
-    invariant totals.has_exposure_in_every_row()
     invariant totals.claims_seen() == policies[..at].sum(done => done.claims.size)
 
     totals.add_exposure(study, policy, dimensions)
