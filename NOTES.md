@@ -27,3 +27,13 @@ SPEC.md leaves these open. Each has the answer that the program gives today.
 
 ## Other rules
 - A reinstatement doesn't restart the policy years. They always count from the start date.
+- A lapse can be on the start date or on the day of a reinstatement, and a reinstatement can be on
+  the day of its lapse, which leaves no gap.
+- Two claims on one policy and one date are two claims.
+- A claim outside the study is reported as that, whether or not the policy covered it. One inside
+  the study but before the policy's start is reported as not covered.
+- A group with no exposure has no row. A study with none has a total of 0, and `-` for its rate.
+- Years are shown to four places and rates to six, with halves rounded up. Each comes from the exact
+  days, so the rows' years may differ from the total's in the last places.
+- Ids are compared exactly, including their case. Spaces around a cell are ignored.
+- A trace checks both files in full, as a report does.
