@@ -123,12 +123,11 @@ fn expected_report(histories: [History], setup: Setup) -> List<Text> {
 
 fn expected_slices(history: History, setup: Setup) -> List<Text> {
   days = days_at_risk(history, setup)
-  changes_of_cover = history.dates()[1..]
   var lines: List<Text> = ["from to age policy_year calendar_year days"], first = 0
   for at, day in days {
     if days.get(at + 1) is some(next)
         and next.group() == day.group()
-        and not changes_of_cover.has(next.date) {
+        and next.date.day_number() == day.date.day_number() + 1 {
       continue
     }
 

@@ -48,8 +48,11 @@ pub fn Policy.cover_within(self, window: Period) -> List<Period> {
         == Int(day < first and window.has(day) and @covers(day))
     }
 
-    invariant every earlier in @lapses[..at] { earlier.reinstated is some(back) and back <= first }
+    invariant every earlier in @lapses[..at] {
+      earlier.reinstated is some(back) and (back <= first or back == earlier.date)
+    }
 
+    if lapse.reinstated == lapse.date { continue }  // It leaves no gap.
     proof dates_rise(@lapses, at)
     last = min(lapse.date - 1, window.last)
     if first <= last { cover.push(Period { first, last }) }

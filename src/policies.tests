@@ -30,7 +30,8 @@ test "a policy can lapse more than once" {
 
 test "changes on the same day take effect in turn" {
   expect cover_in_2021("2021-03-10", [("2021-03-10", "")]).is_empty()
-  expect cover_in_2021("2020-03-10", [("2021-04-01", "2021-04-01")]).sum(part => part.days()) == 365
+  expect cover_in_2021("2020-03-10", [("2021-04-01", "2021-04-01")])
+    == [period("2021-01-01", "2021-12-31")]
   expect cover_in_2021("2020-03-10", [("2021-04-01", "2021-05-01"), ("2021-05-01", "")])
     == [period("2021-01-01", "2021-03-31")]
 }

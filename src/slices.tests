@@ -22,6 +22,12 @@ test "changes that fall on one day make one cut" {
   ]
 }
 
+test "a lapse that's reinstated on the same day makes no cut" {
+  unbroken = policy("1980-01-01", "2020-01-01", [("2021-04-01", "2021-04-01")])
+  expect study("2021-01-01", "2021-12-31").slices(unbroken)
+    == [slice("2021-01-01", "2021-12-31", 41, 2, 2021)]
+}
+
 test "a study can span the whole calendar" {
   slices = study("0000-01-01", "9999-12-31").slices(policy("0000-01-01", "0000-01-01"))
   expect slices.size == 10_000
