@@ -40,6 +40,9 @@ pub fn Policy.cover_within(self, window: Period) -> List<Period> {
     result.count(period => period.has(day)) == Int(window.has(day) and @covers(day))
   }
 
+  // There's a gap between each period and the next.
+  claim every i in 1..result.size { result[i - 1].last + 1 < result[i].first }
+
   var cover = List<Period>(), first = max(@origins.start.day_number(), window.first)
   for at, lapse in @lapses {
     invariant first >= @origins.start.day_number() and first >= window.first
@@ -51,6 +54,9 @@ pub fn Policy.cover_within(self, window: Period) -> List<Period> {
     invariant every earlier in @lapses[..at] {
       earlier.reinstated is some(back) and (back <= first or back == earlier.date)
     }
+
+    invariant every i in 1..cover.size { cover[i - 1].last + 1 < cover[i].first }
+    invariant if cover.last() is some(latest) { latest.last + 1 < first }
 
     if lapse.reinstated == lapse.date { continue }  // It leaves no gap.
     proof dates_rise(@lapses, at)

@@ -32,11 +32,18 @@ pub fn Study.slices(self, policy: Policy) -> List<Slice> {
   claim result.sum(slice => slice.period.days())
     == days_of(@window).count(day => @is_at_risk(policy, day))
 
+  claim is_in_order_with_no_needless_cut(result)
+
   var slices = List<Slice>()
   cover = policy.cover_within(@window)
   for at, period in cover {
     invariant every day: Day {
       times_counted(slices, day) == cover[..at].count(done => done.has(day))
+    }
+
+    invariant is_in_order_with_no_needless_cut(slices)
+    invariant if slices.last() is some(latest) {
+      at > 0 and latest.period.last == cover[at - 1].last
     }
 
     slices.append(cut(period, policy.origins, @conventions))
@@ -49,6 +56,9 @@ pub fn Study.slices(self, policy: Policy) -> List<Slice> {
 fn cut(period: Period, origins: Origins, conventions: Conventions) -> List<Slice> {
   claim every day: Day { times_counted(result, day) == Int(period.has(day)) }
   claim every slice in result { is_labeled_right(slice, origins, conventions) }
+  claim is_in_order_with_no_needless_cut(result)
+  claim result.first() is some(earliest) and earliest.period.first == period.first
+  claim result.last() is some(latest) and latest.period.last == period.last
   claim terminates
 
   var slices = List<Slice>(), first: Int = period.first
@@ -56,6 +66,15 @@ fn cut(period: Period, origins: Origins, conventions: Conventions) -> List<Slice
     // The slices so far have each day before `first` once.
     invariant every day: Day {
       times_counted(slices, day) == Int(period.first <= day < first)
+    }
+
+    invariant is_in_order_with_no_needless_cut(slices)
+    invariant first <= period.last + 1
+    invariant match slices.last() {
+      none => first == period.first
+      some(latest) => slices[0].period.first == period.first
+        and latest.period.last + 1 == first
+        and (first > period.last or groups.group_on(origins, first, conventions) != latest.group)
     }
 
     last = min(groups.last_day_in_group(origins, first, conventions), period.last)
@@ -81,5 +100,15 @@ pub spec fn times_counted(slices: [Slice], day: Int) -> Int {
 pub spec fn is_labeled_right(slice: Slice, origins: Origins, conventions: Conventions) -> Bool {
   every day in slice.period.first..=slice.period.last {
     groups.group_on(origins, day, conventions) == slice.group
+  }
+}
+
+// Each slice begins after the one before it ends. If that's on the very next day, it has a new
+// group.
+spec fn is_in_order_with_no_needless_cut(slices: [Slice]) -> Bool {
+  every i in 1..slices.size {
+    (before, after) = (slices[i - 1], slices[i])
+    before.period.last < after.period.first
+      and (before.period.last + 1 < after.period.first or before.group != after.group)
   }
 }
