@@ -3,8 +3,9 @@ import printf
 import time { Date }
 import unicode
 import ./calendar { Day }
+import ./groups
 import ./policies { Policy }
-import ./slices { Slice, Study, Verdict }
+import ./slices { Slice, Study }
 import ./totals { Dimension, Tally, Totals }
 
 type Years = Decimal(4)
@@ -42,7 +43,7 @@ pub fn of_policy(study: Study, id: Str, policy: Policy) -> Text {
   var text = "{declaration(study)}\n\n{history(id, policy)}\n{slice_table(study.slices(policy))}"
   if not policy.claims.is_empty() { text.add("\n") }
   for day in policy.claims.sorted() {
-    text.add("Claim on {date(day)}: {describe(study.verdict(policy, day))}\n")
+    text.add("Claim on {date(day)}: {describe_claim(study, policy, day)}\n")
   }
 
   text
@@ -78,8 +79,17 @@ fn slice_table(slices: [Slice]) -> Text {
   aligned(rows)
 }
 
-fn describe(verdict: Verdict) -> Text {
-  match verdict {
+fn describe_claim(study: Study, policy: Policy, day: Day) -> Text {
+  spec applied = groups.group_on(policy.origins, day, study.conventions)
+  claim if study.is_at_risk(policy, day) {
+    result == "counted at age {applied.age}, policy year {applied.policy_year}"
+  } else if study.window.has(day) {
+    result == "not covered"
+  } else {
+    result == "outside the study"
+  }
+
+  match study.verdict(policy, day) {
     :counted(group) => "counted at age {group.age}, policy year {group.policy_year}"
     :not_covered => "not covered"
     :outside_study => "outside the study"

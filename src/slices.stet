@@ -19,6 +19,13 @@ pub fn Study.is_at_risk(self, policy: Policy, day: Day) -> Bool {
 pub type Verdict = counted(Group) | outside_study | not_covered
 
 pub fn Study.verdict(self, policy: Policy, day: Day) -> Verdict {
+  claim match result {
+    :counted(group) =>
+      @is_at_risk(policy, day) and group == groups.group_on(policy.origins, day, @conventions)
+    :outside_study => day < @window.first or day > @window.last
+    :not_covered => @window.first <= day <= @window.last and not policy.covers(day)
+  }
+
   if not @window.has(day) { return :outside_study }
   if not policy.covers(day) { return :not_covered }
   :counted(groups.group_on(policy.origins, day, @conventions))
@@ -33,6 +40,15 @@ pub fn Study.slices(self, policy: Policy) -> List<Slice> {
     == days_of(@window).count(day => @is_at_risk(policy, day))
 
   claim is_in_order_with_no_needless_cut(result)
+
+  // A trace never contradicts itself: a claim is counted just when a slice has its date, and then
+  // under that slice's group.
+  claim every day: Day {
+    match @verdict(policy, day) {
+      :counted(group) => result.any(slice => slice.period.has(day) and slice.group == group)
+      :outside_study | :not_covered => not result.any(slice => slice.period.has(day))
+    }
+  }
 
   var slices = List<Slice>()
   cover = policy.cover_within(@window)

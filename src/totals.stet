@@ -28,6 +28,8 @@ fn row_key(group: Group, dimensions: [Dimension]) -> RowKey {
 
 pub fn add_up(study: Study, policies: [Policy], dimensions: [Dimension]) -> Totals {
   claim is_tally_of(result, study, policies, dimensions)
+  claim result.claims_outside_study == policies.sum(policy => claims_outside(study, policy))
+  claim result.claims_not_covered == policies.sum(policy => claims_without_cover(study, policy))
 
   // No rate divides by zero, and no claim goes missing.
   claim result.has_exposure_in_every_row()
@@ -36,6 +38,9 @@ pub fn add_up(study: Study, policies: [Policy], dimensions: [Dimension]) -> Tota
   var totals = Totals {}
   for at, policy in policies {
     invariant is_tally_of(totals, study, policies[..at], dimensions)
+    invariant totals.claims_outside_study == policies[..at].sum(done => claims_outside(study, done))
+    invariant totals.claims_not_covered
+      == policies[..at].sum(done => claims_without_cover(study, done))
     invariant totals.claims_seen() == policies[..at].sum(done => done.claims.size)
 
     totals.add_exposure(study, policy, dimensions)
@@ -97,6 +102,8 @@ fn Totals.add_claims(edit self, study: Study, policy: Policy, dimensions: [Dimen
   claim every key: RowKey { @row(key).days == (old self).row(key).days }
   claim @has_exposure_in_every_row()
   claim @claims_seen() == (old self).claims_seen() + policy.claims.size
+  claim @claims_outside_study == old @claims_outside_study + claims_outside(study, policy)
+  claim @claims_not_covered == old @claims_not_covered + claims_without_cover(study, policy)
 
   for at, day in policy.claims {
     invariant every key: RowKey {
@@ -165,4 +172,12 @@ spec fn days_in_row(study: Study, policy: Policy, dimensions: [Dimension], key: 
 
 spec fn claims_in_row(study: Study, policy: Policy, dimensions: [Dimension], key: RowKey) -> Int {
   policy.claims.count(day => is_in_row(study, policy, day, dimensions, key))
+}
+
+spec fn claims_outside(study: Study, policy: Policy) -> Int {
+  policy.claims.count(day => not study.window.has(day))
+}
+
+spec fn claims_without_cover(study: Study, policy: Policy) -> Int {
+  policy.claims.count(day => study.window.has(day) and not policy.covers(day))
 }
