@@ -19,6 +19,16 @@ pub data Totals {
 }
 
 fn row_key(group: Group, dimensions: [Dimension]) -> RowKey {
+  // The claims about rows call this too, so they wouldn't notice a value under the wrong heading.
+  claim result.size == dimensions.size
+  claim every column, dimension in dimensions {
+    match dimension {
+      :age => result[column] == group.age
+      :policy_year => result[column] == group.policy_year
+      :calendar_year => result[column] == group.calendar_year
+    }
+  }
+
   dimensions.map(dimension => match dimension {
     :age => group.age
     :policy_year => group.policy_year
@@ -31,6 +41,12 @@ pub fn add_up(study: Study, policies: [Policy], dimensions: [Dimension]) -> Tota
   claim result.claims_outside_study == policies.sum(policy => claims_outside(study, policy))
   claim result.claims_not_covered == policies.sum(policy => claims_without_cover(study, policy))
 
+  // The total line has every day at risk and every claim on one, however the rows are split.
+  claim if result.grand_total() returns total {
+    total.days == policies.sum(policy => days_at_risk(study, policy))
+      and total.claims == policies.sum(policy => claims_at_risk(study, policy))
+  }
+
   // No rate divides by zero, and no claim goes missing.
   claim result.has_exposure_in_every_row()
   claim result.claims_seen() == policies.sum(policy => policy.claims.size)
@@ -41,6 +57,8 @@ pub fn add_up(study: Study, policies: [Policy], dimensions: [Dimension]) -> Tota
     invariant totals.claims_outside_study == policies[..at].sum(done => claims_outside(study, done))
     invariant totals.claims_not_covered
       == policies[..at].sum(done => claims_without_cover(study, done))
+    invariant totals.days_in_all_rows() == policies[..at].sum(done => days_at_risk(study, done))
+    invariant totals.claims_in_all_rows() == policies[..at].sum(done => claims_at_risk(study, done))
     invariant totals.claims_seen() == policies[..at].sum(done => done.claims.size)
 
     totals.add_exposure(study, policy, dimensions)
@@ -63,6 +81,7 @@ fn Totals.add_exposure(edit self, study: Study, policy: Policy, dimensions: [Dim
 
   claim every key: RowKey { @row(key).claims == (old self).row(key).claims }
   claim @has_exposure_in_every_row() and @claims_seen() == (old self).claims_seen()
+  claim @days_in_all_rows() == (old self).days_in_all_rows() + days_at_risk(study, policy)
 
   pieces = study.slices(policy)
   for at, slice in pieces {
@@ -78,6 +97,8 @@ fn Totals.add_exposure(edit self, study: Study, policy: Policy, dimensions: [Dim
 
     invariant every key: RowKey { @row(key).claims == (old self).row(key).claims }
     invariant @has_exposure_in_every_row() and @claims_seen() == (old self).claims_seen()
+    invariant @days_in_all_rows()
+      == (old self).days_in_all_rows() + pieces[..at].sum(done => done.period.days())
 
     @rows.get_or_insert(row_key(slice.group, dimensions), Tally {}).days += slice.period.days()
   }
@@ -102,6 +123,8 @@ fn Totals.add_claims(edit self, study: Study, policy: Policy, dimensions: [Dimen
   claim every key: RowKey { @row(key).days == (old self).row(key).days }
   claim @has_exposure_in_every_row()
   claim @claims_seen() == (old self).claims_seen() + policy.claims.size
+  claim @days_in_all_rows() == (old self).days_in_all_rows()
+  claim @claims_in_all_rows() == (old self).claims_in_all_rows() + claims_at_risk(study, policy)
   claim @claims_outside_study == old @claims_outside_study + claims_outside(study, policy)
   claim @claims_not_covered == old @claims_not_covered + claims_without_cover(study, policy)
 
@@ -114,6 +137,9 @@ fn Totals.add_claims(edit self, study: Study, policy: Policy, dimensions: [Dimen
 
     invariant every key: RowKey { @row(key).days == (old self).row(key).days }
     invariant @has_exposure_in_every_row() and @claims_seen() == (old self).claims_seen() + at
+    invariant @claims_in_all_rows()
+      == (old self).claims_in_all_rows()
+        + policy.claims[..at].count(done => study.is_at_risk(policy, done))
 
     match study.verdict(policy, day) {
       :counted(group) => {
@@ -148,8 +174,11 @@ spec fn Totals.has_exposure_in_every_row(self) -> Bool {
   every _, row in @rows { row.days > 0 }
 }
 
+spec fn Totals.days_in_all_rows(self) -> Int { @rows.values().sum(row => row.days) }
+spec fn Totals.claims_in_all_rows(self) -> Int { @rows.values().sum(row => row.claims) }
+
 spec fn Totals.claims_seen(self) -> Int {
-  @rows.values().sum(row => row.claims) + @claims_outside_study + @claims_not_covered
+  @claims_in_all_rows() + @claims_outside_study + @claims_not_covered
 }
 
 spec fn Totals.row(self, key: RowKey) -> Tally { @rows.get(key) else Tally {} }
@@ -172,6 +201,14 @@ spec fn days_in_row(study: Study, policy: Policy, dimensions: [Dimension], key: 
 
 spec fn claims_in_row(study: Study, policy: Policy, dimensions: [Dimension], key: RowKey) -> Int {
   policy.claims.count(day => is_in_row(study, policy, day, dimensions, key))
+}
+
+spec fn days_at_risk(study: Study, policy: Policy) -> Int {
+  slices.days_of(study.window).count(day => study.is_at_risk(policy, day))
+}
+
+spec fn claims_at_risk(study: Study, policy: Policy) -> Int {
+  policy.claims.count(day => study.is_at_risk(policy, day))
 }
 
 spec fn claims_outside(study: Study, policy: Policy) -> Int {
