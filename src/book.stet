@@ -1,4 +1,6 @@
 // Reads the book of business from CSV, and refuses any history that makes no sense.
+part proofs/book
+
 import csv
 import time { Date }
 import ./calendar { Day }
@@ -44,7 +46,7 @@ pub fn read_policies(policies_csv: Str) -> Book {
     if id.is_empty() { fail Problem.blank_id }
     if book.positions.has(id) { fail Problem.repeated_id(id) }
     book.positions[id] = book.policies.size
-    book.policies.push(read_policy(row))
+    book.policies.push(read_dates(row).to_policy())
   })
 
   book
@@ -60,13 +62,37 @@ pub fn Book.read_claims(edit self, claims_csv: Str) {
 
 pub fn Book.find(self, id: Str) -> read Policy? { @policies[try @positions.get(id)] }
 
-fn read_policy(row: csv.Reader) -> Policy {
-  birth = parse_date(cell(row, "birth"), "birth")
-  start = parse_date(cell(row, "start"), "start")
-  if start < birth { fail Problem.starts_before_birth }
+// A policy's dates as the file lists them, before they're checked.
+data ListedDates { birth: Date, start: Date, lapse_days: List<Day>, reinstatements: List<Day> }
 
-  lapse_days = read_days(row, "lapse")
-  reinstatements = read_days(row, "reinstatement")
+fn read_dates(row: csv.Reader) -> ListedDates {
+  claim if succeeds {
+    cell(row, "birth") == "{result.birth}"
+      and cell(row, "start") == "{result.start}"
+      and lists_days(cell(row, "lapse"), result.lapse_days)
+      and lists_days(cell(row, "reinstatement"), result.reinstatements)
+  }
+
+  ListedDates {
+    birth: parse_date(cell(row, "birth"), "birth"),
+    start: parse_date(cell(row, "start"), "start"),
+    lapse_days: read_days(row, "lapse"),
+    reinstatements: read_days(row, "reinstatement"),
+  }
+}
+
+fn ListedDates.to_policy(self) -> Policy {
+  claim succeeds == @make_sense()
+  claim if succeeds {
+    result.origins.birth == @birth and result.origins.start == @start and result.claims.is_empty()
+  }
+
+  claim if succeeds {
+    every day: Day { result.covers(day) == @are_in_force_on(day) }
+  }
+
+  ListedDates { birth, start, lapse_days, reinstatements } = self
+  if start < birth { fail Problem.starts_before_birth }
   if lapse_days.any(day => day < start.day_number()) { fail Problem.lapses_before_start }
   lapses = List.filled_by(lapse_days.size, i => Lapse {
     date: lapse_days[i],
@@ -77,7 +103,12 @@ fn read_policy(row: csv.Reader) -> Policy {
     fail Problem.lapses_out_of_order
   }
 
-  Policy { origins: Origins { birth, start }, lapses }
+  policy = Policy { origins: Origins { birth, start }, lapses }
+  prove every day: Day { policy.covers(day) == @are_in_force_on(day) } by {
+    counts_differ_in_a_lapse(lapse_days, reinstatements, day)
+  }
+
+  policy
 }
 
 // Reads a cell that has any number of dates, with semicolons between them.
@@ -114,3 +145,32 @@ fn each_row(text: Str, columns: [Str], handle: fn(csv.Reader) fails Problem) {
 fn not_csv(error: csv.ParseError) -> BadLine {
   BadLine { line: error.line, problem: :not_csv(error.kind) }
 }
+
+// The text is just these days, written in this order with semicolons between them.
+spec fn lists_days(text: Str, days: [Day]) -> Bool {
+  if text.is_empty() { return days.is_empty() }
+  parts = text.parts(';')
+  parts.size == days.size and every i, day in days {
+    parts[i].trim() == time.date_text(time.date_of_epoch_day(day))
+  }
+}
+
+spec fn ListedDates.make_sense(self) -> Bool {
+  @birth <= @start
+    and (every day in @lapse_days { @start.day_number() <= day })
+    and take_turns(@lapse_days, @reinstatements)
+}
+
+// Each reinstatement is between its lapse and the next, and only the last lapse may have none.
+spec fn take_turns(lapse_days: [Day], reinstatements: [Day]) -> Bool {
+  reinstatements.size <= lapse_days.size <= reinstatements.size + 1
+    and (every i in 0..reinstatements.size { lapse_days[i] <= reinstatements[i] })
+    and (every i in 1..lapse_days.size { reinstatements[i - 1] <= lapse_days[i] })
+}
+
+// By this day the policy has started, and has been reinstated as often as it has lapsed.
+spec fn ListedDates.are_in_force_on(self, day: Day) -> Bool {
+  @start.day_number() <= day and count_by(@lapse_days, day) == count_by(@reinstatements, day)
+}
+
+spec fn count_by(events: [Day], day: Day) -> Int { events.count(event => event <= day) }
