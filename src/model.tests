@@ -31,10 +31,21 @@ fn Pick.date(self) -> Date {
 // In order of date, the events are the birth, the start, and then lapses and reinstatements in
 // turn.
 type Events = List<Pick> where 2 <= it.size <= 8
-data History { events: Events, claims: List<Pick> }
+data History { events: Events, claims: List<Pick>, held_longer: Cycles, joined_older: Cycles }
 type Histories = List<History> where 1 <= it.size <= 4
 
-fn History.dates(self) -> List<Date> { @events.map(pick => pick.date()).sorted() }
+// The start and the birth are moved back by cycles of four years, so that ages go past 100 and a
+// leap day stays one. They stop short of 1900, which has none.
+type Cycles = Int where 0 <= it <= 24
+
+fn cycles_before(date: Date, cycles: Int) -> Date { Date { ..date, year: date.year - 4 * cycles } }
+
+fn History.dates(self) -> List<Date> {
+  var dates = @events.map(pick => pick.date()).sorted()
+  dates[0] = cycles_before(dates[0], @held_longer + @joined_older)
+  dates[1] = cycles_before(dates[1], @held_longer)
+  dates
+}
 
 type Basis = last | next | nearest
 type Leap = feb28 | mar1
@@ -46,6 +57,26 @@ fn Setup.to(self) -> Date { max(@one_end.date(), @other_end.date()) }
 data DayAtRisk { date: Date, age: Int, policy_year: Int }
 
 fn DayAtRisk.group(self) -> List<Int> { [@age, @policy_year, @date.year] }
+
+table Column    | option: Str {
+  age           | "--by age"
+  policy_year   | "--by policy-year"
+  calendar_year | "--by calendar-year"
+}
+
+// What the command line asks for, which may be nothing, or a column twice.
+type Columns = List<Column> where it.size <= 4
+
+fn shown_columns(asked: [Column]) -> List<Column> {
+  if asked.is_empty() { return [:age, :policy_year] }
+  var shown = List<Column>()
+  for column in asked { shown.push_unique(column) }
+  shown
+}
+
+fn DayAtRisk.row(self, columns: [Column]) -> List<Int> {
+  columns.map(column => @group()[Int(column)])
+}
 
 fn is_celebrated(today: Date, month: Int, day: Int, leap: Leap) -> Bool {
   length = time.days_in_month(today.year, month)
@@ -92,14 +123,22 @@ fn rounded(a: Int, b: Int) -> Text {
   "{millionths / 1_000_000}.{(millionths % 1_000_000).zero_pad(6)}"
 }
 
-fn expected_report(histories: [History], setup: Setup) -> List<Text> {
+fn expected_heading(setup: Setup) -> List<Text> {
+  leap_day = if setup.leap == :feb28 { "28 February" } else { "1 March" }
+  [
+    "Study from {setup.from()} to {setup.to()}, by age {setup.basis.name} birthday.",
+    "In a common year, 29 February falls on {leap_day}.",
+  ]
+}
+
+fn expected_report(histories: [History], setup: Setup, columns: [Column]) -> List<Text> {
   var days = Map<List<Int>, Int>(), claims = List<List<Int>>(), outside = 0, not_covered = 0
   for history in histories {
     at_risk = days_at_risk(history, setup)
-    for day in at_risk { days.increment(day.group()) }
+    for day in at_risk { days.increment(day.row(columns)) }
     for date in history.claims.map(pick => pick.date()) {
       if at_risk.first_where(day => day.date == date) is some(day) {
-        claims.push(day.group())
+        claims.push(day.row(columns))
       } else if setup.from() <= date <= setup.to() {
         not_covered += 1
       } else {
@@ -108,10 +147,12 @@ fn expected_report(histories: [History], setup: Setup) -> List<Text> {
     }
   }
 
-  var lines: List<Text> = ["age policy_year calendar_year days years claims rate"]
-  for group in days.keys().sorted() {
-    count = claims.count(other => other == group)
-    lines.push("{group[0]} {group[1]} {group[2]} {figures(days[group], count)}")
+  var lines = expected_heading(setup)
+  lines.push("A year is 365.25 days, and a rate is claims per year.")
+  lines.push("{columns.map(column => column.name).join(" ")} days years claims rate")
+  for row in days.keys().sorted() {
+    labels = row.map(value => "{value}").join(" ")
+    lines.push("{labels} {figures(days[row], claims.count(other => other == row))}")
   }
 
   lines.push("total {figures(days.values().sum(), claims.size)}")
@@ -121,8 +162,31 @@ fn expected_report(histories: [History], setup: Setup) -> List<Text> {
   lines
 }
 
-fn expected_slices(history: History, setup: Setup) -> List<Text> {
+fn expected_trace(id: Int, history: History, setup: Setup) -> List<Text> {
   days = days_at_risk(history, setup)
+  claim_dates = history.claims.map(pick => pick.date()).sorted()
+  expected_heading(setup)
+    + expected_history(id, history.dates())
+    + expected_slices(days)
+    + claim_dates.map(date => "Claim on {date}: {expected_verdict(date, days, setup)}")
+}
+
+fn expected_history(id: Int, dates: [Date]) -> List<Text> {
+  var lines: List<Text> = ["Policy {id}: born {dates[0]}, started {dates[1]}"]
+  for pair in dates[2..].chunks(2) {
+    lines.push("Lapsed " + pair.map(date => "{date}").join(", reinstated "))
+  }
+
+  lines
+}
+
+fn expected_verdict(date: Date, days: [DayAtRisk], setup: Setup) -> Text {
+  if date < setup.from() or date > setup.to() { return "outside the study" }
+  day = days.first_where(each_day => each_day.date == date) else return "not covered"
+  "counted at age {day.age}, policy year {day.policy_year}"
+}
+
+fn expected_slices(days: [DayAtRisk]) -> List<Text> {
   var lines: List<Text> = ["from to age policy_year calendar_year days"], first = 0
   for at, day in days {
     if days.get(at + 1) is some(next)
@@ -142,7 +206,7 @@ fn expected_slices(history: History, setup: Setup) -> List<Text> {
 }
 
 fn write_book(histories: [History]) {
-  var policies = "policy,birth,start,lapse,reinstatement\n", claims = "policy,date\n"
+  var policies = "policy,birth,start,lapse,reinstatement\n", claims = List<(Int, Text)>()
   for id, history in histories {
     dates = history.dates()
     var lapses = List<Text>(), reinstatements = List<Text>()
@@ -151,33 +215,94 @@ fn write_book(histories: [History]) {
     }
 
     policies.add("{id},{dates[0]},{dates[1]},{lapses.join(";")},{reinstatements.join(";")}\n")
-    for pick in history.claims { claims.add("{id},{pick.date()}\n") }
+    for at, pick in history.claims { claims.push((at, "{id},{pick.date()}\n")) }
   }
 
   write_file("p", policies)
-  write_file("c", claims)
+
+  // The policies take turns, so that one's claims aren't all together.
+  write_file("c", "policy,date\n" + claims.sorted().map(((_, line)) => line).join(""))
 }
 
-// Returns the output's paragraphs, as lines with their padding removed.
-fn run_study(setup: Setup, options: Str) -> List<List<Text>> {
+// Returns the output's lines, without their padding or the blank ones.
+fn run_study(setup: Setup, options: Str) -> List<Text> {
   conventions = "--age {setup.basis.name} --leap-day {setup.leap.name}"
   result = run_command("p c --from {setup.from()} --to {setup.to()} {conventions} {options}")
   expect result.exit_code == 0 and result.stderr == ""
-  result.stdout.split_text("\n\n")
-    .map(paragraph => paragraph.lines().map(line => line.words().list().join(" ")))
+  result.stdout.lines()
+    .filter(line => not line.is_empty())
+    .map(line => line.words().list().join(" "))
 }
 
-test "the report matches the model" (histories: Histories, setup: Setup) with scenarios {
+fn check_report(histories: [History], setup: Setup, asked: [Column]) {
+  options = asked.map(column => column.option).join(" ")
+  expect run_study(setup, options) == expected_report(histories, setup, shown_columns(asked))
+}
+
+fn check_traces(histories: [History], setup: Setup) {
+  for id, history in histories {
+    expect run_study(setup, "--trace {id}") == expected_trace(id, history, setup)
+  }
+}
+
+test "the report matches the model" (histories: Histories, setup: Setup, asked: Columns)
+    with scenarios {
   scenarios.run(main.main, autostart: false, () => {
     write_book(histories)
-    paragraphs = run_study(setup, "--by age --by policy-year --by calendar-year")
-    expect paragraphs[1] + paragraphs[2] == expected_report(histories, setup)
+    check_report(histories, setup, asked)
   })
 }
 
-test "a trace matches the model" (history: History, setup: Setup) with scenarios {
+test "each policy's trace matches the model" (histories: Histories, setup: Setup) with scenarios {
   scenarios.run(main.main, autostart: false, () => {
-    write_book([history])
-    expect run_study(setup, "--trace 0")[2] == expected_slices(history, setup)
+    write_book(histories)
+    check_traces(histories, setup)
+  })
+}
+
+// Born on 2000-02-29 and insured from 2088-08-31, so the ages pass 100 and the policy years
+// pass 10.
+fn centenarian() -> History {
+  lapse = Pick { year: 2098, day_of_year: :mar31 }
+  reinstatement = Pick { year: 2098, day_of_year: :oct1 }
+  History {
+    events: [
+      Pick { year: 2096, day_of_year: :feb29 },
+      Pick { year: 2096, day_of_year: :aug31 },
+      lapse,
+      reinstatement,
+    ],
+    claims: [
+      Pick { year: 2101, day_of_year: :jan1 },
+      Pick { year: 2100, day_of_year: :feb28 },
+      reinstatement,
+      lapse,
+      reinstatement,
+    ],
+    held_longer: 2,
+    joined_older: 22,
+  }
+}
+
+fn from_2097_to_2100(basis: Basis, leap: Leap) -> Setup {
+  one_end = Pick { year: 2097, day_of_year: :jan1 }
+  Setup { one_end, other_end: Pick { year: 2100, day_of_year: :dec31 }, basis, leap }
+}
+
+test "a centenarian matches the model under every convention" with scenarios {
+  setup = from_2097_to_2100(each(Basis.all), each(Leap.all))
+  scenarios.run(main.main, autostart: false, () => {
+    write_book([centenarian()])
+    check_report([centenarian()], setup, Column.all)
+    check_traces([centenarian()], setup)
+  })
+}
+
+test "every choice and order of columns matches the model" with scenarios {
+  var asked = List<Column>()
+  for _ in 0..each(0..=3) { asked.push(each(Column.all)) }
+  scenarios.run(main.main, autostart: false, () => {
+    write_book([centenarian()])
+    check_report([centenarian()], from_2097_to_2100(:last, :feb28), asked)
   })
 }
