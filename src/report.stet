@@ -129,9 +129,10 @@ fn years(days: Size) -> Years {
 
 // Returns claims per year, or none if there's no exposure.
 fn rate(tally: Tally) -> Rate? {
-  // It's within half of its last digit of claims * 365.25 / days.
+  // It's within half of its last digit of claims * 365.25 / days, and an exact half goes up.
   claim match result {
-    some(shown) => (shown.units * tally.days - tally.claims * 365_250_000).abs() * 2 <= tally.days
+    some(shown) =>
+      -tally.days < (shown.units * tally.days - tally.claims * 365_250_000) * 2 <= tally.days
     none => tally.days == 0
   }
 
