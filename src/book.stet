@@ -131,6 +131,7 @@ fn cell(row: csv.Reader, column: Str) -> Str {
 // leave every policy in force.
 fn each_row(text: Str, columns: [Str], handle: fn(csv.Reader) fails Problem) {
   var rows = csv.named_reader(text, ',') catch e { fail not_csv(e) }
+  rows.rename_columns(name => name.trim()) catch e { fail not_csv(e) }
   for column in columns {
     if not rows.names.has(column) {
       fail BadLine { line: rows.line, problem: :missing_column(column) }

@@ -43,6 +43,13 @@ test "a header has to have every column" {
   expect refusal(header) == ""
 }
 
+test "spaces around a heading are ignored, and can't hide a second column of that name" {
+  expect refusal("policy, birth, start, lapse , reinstatement\n", " policy, date\n") == ""
+  expect refusal(
+    "policy,birth,start,lapse,reinstatement, lapse\nA,1980-06-15,2020-03-10,,,2021-04-01"
+  ) == "1: {csv.ErrorKind.duplicate_column.message()}"
+}
+
 test "a bad date is refused" {
   expect refusal(header + "A,1981-02-29,2020-03-10,,")
     == `2: birth needs a real date, as YYYY-MM-DD, but has "1981-02-29"`
