@@ -95,6 +95,29 @@ test "a row that's cut short is refused" {
     == "2: a row has a different number of cells than the header"
 }
 
+test "a row with a cell too many is refused, as when commas separate its lapses" {
+  expect refusal(header + "A,1980-06-15,2020-03-10,2021-01-01,2022-01-01,2021-02-01")
+    == "2: a row has a different number of cells than the header"
+}
+
+test "a bad row among good ones is refused with its line in the file" {
+  bad = each(
+    ",1980-06-15,2020-03-10,,,",
+    " A ,1980-06-15,2020-03-10,,,",
+    "B,1980-06-15,2020-03-10,2021-01-01,2021-02-30,",
+    "B,2020-03-11,2020-03-10,,,",
+    "B,1980-06-15,2020-03-10,,2021-01-01,",
+    "B,1980-06-15,2020-03-10,,",
+    `B,1980-06-15,2020-03-10,,,"never closed`,
+  )
+
+  // These are four lines, since a note takes two and one is blank.
+  before = "policy,birth,start,lapse,reinstatement,note\nA,1980-06-15,2020-03-10,,,\"x\ny\"\n\n"
+  after = "C,1980-06-15,2020-03-10,,,\n"
+  expect refusal(before + after) == ""
+  expect refusal("{before}{bad}\n{after}").starts_with("5: ")
+}
+
 test "a damaged file is read or refused, and never panics or hangs" (position: u16, new_byte: u8?) {
   var input = concat([header, "\"A\",1980-02-29,2020-03-10,2021-01-01;2022-01-01,2021-02-01\n"])
   index = Int(position) % input.size

@@ -133,6 +133,24 @@ test "bad data is refused with its file and line, and prints no figures" with sc
   })
 }
 
+test "a trace is refused for bad data about any other policy" with scenarios {
+  with_sample(() => {
+    write_file("claims.csv", concat([sample_claims, "P3,2023-02-29\n"]))
+    expect run_command("{sample_study} --trace P1")
+      == refused(1, `claims.csv:7: date needs a real date, as YYYY-MM-DD, but has "2023-02-29"`)
+    write_file("policies.csv", concat([sample_policies, "P4,2001-01-01,2000-01-01,,\n"]))
+    expect run_command("{sample_study} --trace P1")
+      == refused(1, "policies.csv:5: the policy starts before the birth")
+  })
+}
+
+test "a file that isn't UTF-8 can't be read" with scenarios {
+  with_sample(() => {
+    write_file("claims.csv", concat([sample_claims, [0xe9], ",2023-01-01\n"]))
+    expect run_command(sample_study) == refused(2, `"claims.csv": it isn't UTF-8 text`)
+  })
+}
+
 test "a wrong command line or a missing file exits with 2" with scenarios {
   with_sample(() => {
     expect run_command("policies.csv claims.csv --from 2023-01-02 --to 2023-01-01")

@@ -14,7 +14,7 @@ def iso(day):
 # A history is its birth, its changes of cover (the start, then lapses and reinstatements in turn)
 # and its claims, all as day numbers.
 def check(histories, first, last):
-    days = claims = 0
+    days = claims = inside = outside = 0
     with open("policies.csv", "w") as policies_file, open("claims.csv", "w") as claims_file:
         policies_file.write("policy,birth,start,lapse,reinstatement\n")
         claims_file.write("policy,date\n")
@@ -23,6 +23,8 @@ def check(histories, first, last):
             reinstatements = ";".join(map(iso, changes[2::2]))
             policies_file.write(f"P{number},{iso(birth)},{iso(changes[0])},{lapses},{reinstatements}\n")
             claims_file.writelines(f"P{number},{iso(day)}\n" for day in claim_days)
+            inside += sum(first <= day <= last for day in claim_days)
+            outside += sum(day < first or day > last for day in claim_days)
             for begin, end in zip(changes[0::2], changes[1::2] + [last + 1]):
                 covered = range(max(begin, first), min(end, last + 1))
                 days += len(covered)
@@ -33,6 +35,8 @@ def check(histories, first, last):
     output = subprocess.run(command, check=True, capture_output=True, text=True, timeout=60).stdout
     total = next(line.split() for line in output.splitlines() if line.startswith("total"))
     assert (int(total[1]), int(total[3])) == (days, claims), (total, days, claims)
+    summary = f"Claims: {claims} counted, {inside - claims} not covered, {outside} outside the study"
+    assert output.splitlines()[-1] == summary, (output.splitlines()[-1], summary)
 
 
 def ordinary_histories(count):

@@ -36,5 +36,12 @@ expect_text err 'strangers.csv:2: policy "B"'
 expect_exit 2 study policies.csv missing
 expect_text err 'no such file or folder'
 
+# Not every system has a device that's always full.
+if [ -c /dev/full ]; then
+  to_full_disk() { study policies.csv claims.csv > /dev/full; }
+  expect_exit 3 to_full_disk
+  expect_text err 'the output is incomplete'
+fi
+
 expect_exit 0 "$PROGRAM" --help
 expect_text out usage
