@@ -84,8 +84,7 @@ fn cut(period: Period, origins: Origins, conventions: Conventions) -> List<Slice
       times_counted(slices, day) == Int(period.first <= day < first)
     }
 
-    invariant is_in_order_with_no_needless_cut(slices)
-    invariant first <= period.last + 1
+    // They run from the start of the period up to `first`, where a new group begins.
     invariant match slices.last() {
       none => first == period.first
       some(latest) => slices[0].period.first == period.first

@@ -53,6 +53,7 @@ pub fn add_up(study: Study, policies: [Policy], dimensions: [Dimension]) -> Tota
 
   var totals = Totals {}
   for at, policy in policies {
+    // Each claim above holds of the policies so far.
     invariant is_tally_of(totals, study, policies[..at], dimensions)
     invariant totals.claims_outside_study == policies[..at].sum(done => claims_outside(study, done))
     invariant totals.claims_not_covered
