@@ -12,6 +12,8 @@ SPEC.md leaves these open. Each has the answer that the program gives today.
   the midpoint in days, which can be a day or two away.
 - **What about other dates that don't exist?** The leap-day convention moves them too. That covers
   the anniversary of a policy that started on 29 February, and a half-birthday such as 31 April.
+- **Is a claim from before the birth bad data?** It isn't refused. It's set aside like any other
+  claim before the policy's start, so a mistyped year shows only in the last line's counts.
 - **How long is a year of exposure?** 365.25 days. The days are exact, and are always printed.
 
 ## Rules that must always hold
@@ -24,16 +26,20 @@ SPEC.md leaves these open. Each has the answer that the program gives today.
 5. Leap-day birthdays follow one declared convention throughout the study.
 6. Data that makes no sense is refused, with its file and line. It never turns into a quietly wrong
    rate.
+7. The total line has every covered day and counted claim, whatever the rows are split by.
+8. A policy's slices are in order of date, and are cut only where its group or its cover changes.
 
 ## Other rules
 - A reinstatement doesn't restart the policy years. They always count from the start date.
 - A lapse can be on the start date or on the day of a reinstatement, and a reinstatement can be on
-  the day of its lapse, which leaves no gap.
+  the day of its lapse, which leaves no gap and doesn't cut a slice.
 - Two claims on one policy and one date are two claims.
 - A claim outside the study is reported as that, whether or not the policy covered it. One inside
   the study but before the policy's start is reported as not covered.
 - A group with no exposure has no row. A study with none has a total of 0, and `-` for its rate.
 - Years are shown to four places and rates to six, with halves rounded up. Each comes from the exact
   days, so the rows' years may differ from the total's in the last places.
-- Ids are compared exactly, including their case. Spaces around a cell are ignored.
+- Ids are compared exactly, including their case. Spaces around a cell or a heading are ignored.
+- A header that names a column twice is refused, even if the study doesn't use that column.
+- A file that isn't UTF-8 counts as one that can't be read, so it's refused with 2 and no line.
 - A trace checks both files in full, as a report does.

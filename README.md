@@ -56,21 +56,39 @@ the day of a lapse isn't covered.** So for a study of deaths, lapse each policy 
 death. NOTES.md has the other conventions.
 
 ## How it's checked
-Proved, for every history, study window and convention:
-- Each covered day inside the study is in exactly one of a policy's slices, and no other day is in
-  any. So the slices add up to exactly those days.
-- Every day of a slice has that slice's age, policy year and calendar year.
-- Ages on all three bases, and policy years, are what you'd count on a calendar under the declared
-  leap-day convention.
-- Each row's days and claims are what you'd get by going through the covered days and claims one at
-  a time, and putting each in the group that applied on its date.
-- Every row has exposure, and every claim is either counted once or set aside.
-- Years and rates are the exact figures, rounded to the nearest last digit.
+Proved, for every history, study window, convention and choice of `--by`:
+- **Dates.** The dates that are read from a policy's cells are the ones written there. They're
+  accepted exactly when the birth, the start, and then lapses and reinstatements in turn are in order.
+- **Cover.** A policy covers a day exactly when, by that day, it has started and those dates have as
+  many reinstatements as lapses.
+- **Slices.** Each covered day inside the study is in exactly one of a policy's slices, and no other
+  day is in any. So the slices add up to exactly those days. They're in order of date, and are cut
+  only at a gap in cover or a change of group.
+- **Groups.** Every day of a slice has that slice's age, policy year and calendar year. Ages on all
+  three bases, and policy years, are what you'd count on a calendar under the declared leap-day
+  convention.
+- **Rows.** Each row's days and claims are what you'd get by going through the covered days and
+  claims one at a time, and putting each in the group that applied on its date. Every row has
+  exposure.
+- **The total.** It has every covered day inside the study, and every claim on such a day, once.
+- **Other claims.** One is "outside the study" if its date is, and otherwise "not covered". The
+  report's two counts are each exact.
+- **A claim in a trace.** Its verdict is worded by those same rules. It's counted exactly when one of
+  the slices has its date, and then at that slice's age and policy year.
+- **Rounding.** Years and rates are the exact figures, rounded to the nearest last digit, with halves
+  going up.
 
-Those proofs take three short definitions as given, which are only tested: which days are inside a
-period, which days a policy covers, and which row a group belongs to.
+Where the proofs stop: they begin at a policy's cells, its list of claim dates and the study's
+settings, and end at the figures, slices and verdicts. They're about runs that finish, so they don't
+rule out a crash, as when memory runs out.
 
-Also only tested: reading the files and options, refusing bad data, the reason that's given for
-setting a claim aside, that slices are in order and have no needless cuts, the total line, and the
-printed text. The tests compare the report and the trace's slices with a day-by-day model, and check
-the totals of a million policies against a separate calculation.
+Only tested:
+- Before that: reading the options, splitting the CSV and finding each column, that a well-written
+  date is never refused, that every row becomes one policy, giving each claim to its policy, and
+  each refusal's file, line and exit code.
+- After it: sorting and laying out the figures as text, and a trace's total and its one line for
+  each claim.
+
+The tests compare every line of the report and of a trace with a day-by-day model, for every choice
+and order of `--by`, under all the conventions, and at ages past 100. They also check the total and
+the claim counts of a million policies against a separate calculation.
