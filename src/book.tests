@@ -76,6 +76,14 @@ test "a history can't begin before the birth or lapse before the start" {
   expect refusal(header + "A,2020-03-10,2020-03-10,2020-03-10;2020-03-10,2020-03-10") == ""
 }
 
+test "a claim can't be from before the birth" {
+  row = "A,1980-06-15,2020-03-10,,\n"
+  expect refusal(header + row, "policy,date\nA,2021-05-01\nA,1921-05-01")
+    == "3: the claim is from before the birth, on 1980-06-15"
+  expect refusal(header + row, "policy,date\nA,1980-06-14").starts_with("2: ")
+  expect refusal(header + row, "policy,date\nA,1980-06-15") == ""
+}
+
 test "lapses and reinstatements have to take turns" {
   cells = each(
     ",2021-01-01",
