@@ -11,6 +11,10 @@ pub type Book {
   pub readonly policies: List<Policy> = [],
   positions: Map<Text, Size> = Map(),  // Where each id's policy is in the list.
 }
+  // Nobody has a claim from before they were born.
+  claim every policy in @policies {
+    every day in policy.claims { policy.origins.birth.day_number() <= day }
+  }
 
 pub data BadLine { line: Int, problem: Problem }
 
@@ -54,10 +58,13 @@ pub fn read_policies(policies_csv: Str) -> Book {
 
 pub fn Book.read_claims(edit self, claims_csv: Str) {
   each_row(claims_csv, ["policy", "date"], row => {
-    id = cell(row, "policy")
-    position = @positions.get(id) else fail Problem.unknown_id(id)
-    @policies[position].claims.push(parse_date(cell(row, "date"), "date").day_number())
+    @add_claim(cell(row, "policy"), parse_date(cell(row, "date"), "date").day_number())
   })
+}
+
+fn Book.add_claim(edit self, id: Str, day: Day) {
+  position = @positions.get(id) else fail Problem.unknown_id(id)
+  @policies[position].claims.push(day)
 }
 
 pub fn Book.find(self, id: Str) -> read Policy? { @policies[try @positions.get(id)] }
