@@ -12,8 +12,8 @@ SPEC.md leaves these open. Each has the answer that the program gives today.
   the midpoint in days, which can be a day or two away.
 - **What about other dates that don't exist?** The leap-day convention moves them too. That covers
   the anniversary of a policy that started on 29 February, and a half-birthday such as 31 April.
-- **Is a claim from before the birth bad data?** It isn't refused. It's set aside like any other
-  claim before the policy's start, so a mistyped year shows only in the last line's counts.
+- **Is a claim from before the birth bad data?** Yes, under rule 6, so it's refused. The
+  alternative is to set it aside, like a claim between the birth and the policy's start.
 - **How long is a year of exposure?** 365.25 days. The days are exact, and are always printed.
 
 ## Rules that must always hold

@@ -28,6 +28,7 @@ pub type Problem =
   | starts_before_birth
   | lapses_before_start
   | lapses_out_of_order
+  | claim_before_birth(Date)
 
 pub fn Problem.message(self) -> Text {
   match self {
@@ -40,6 +41,7 @@ pub fn Problem.message(self) -> Text {
     :starts_before_birth => "the policy starts before the birth"
     :lapses_before_start => "the policy lapses before it starts"
     :lapses_out_of_order => "lapses and reinstatements have to take turns, in order of date"
+    :claim_before_birth(birth) => "the claim is from before the birth, on {birth}"
   }
 }
 
@@ -64,6 +66,8 @@ pub fn Book.read_claims(edit self, claims_csv: Str) {
 
 fn Book.add_claim(edit self, id: Str, day: Day) {
   position = @positions.get(id) else fail Problem.unknown_id(id)
+  birth = @policies[position].origins.birth
+  if day < birth.day_number() { fail Problem.claim_before_birth(birth) }
   @policies[position].claims.push(day)
 }
 

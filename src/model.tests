@@ -47,6 +47,12 @@ fn History.dates(self) -> List<Date> {
   dates
 }
 
+// The claims that make sense. One from before the birth is refused, which has a test of its own.
+fn History.claim_dates(self) -> List<Date> {
+  birth = @dates()[0]
+  @claims.map(pick => pick.date()).filter(date => birth <= date)
+}
+
 type Basis = last | next | nearest
 type Leap = feb28 | mar1
 data Setup { one_end: Pick, other_end: Pick, basis: Basis, leap: Leap }
@@ -136,7 +142,7 @@ fn expected_report(histories: [History], setup: Setup, columns: [Column]) -> Lis
   for history in histories {
     at_risk = days_at_risk(history, setup)
     for day in at_risk { days.increment(day.row(columns)) }
-    for date in history.claims.map(pick => pick.date()) {
+    for date in history.claim_dates() {
       if at_risk.first_where(day => day.date == date) is some(day) {
         claims.push(day.row(columns))
       } else if setup.from() <= date <= setup.to() {
@@ -164,7 +170,7 @@ fn expected_report(histories: [History], setup: Setup, columns: [Column]) -> Lis
 
 fn expected_trace(id: Int, history: History, setup: Setup) -> List<Text> {
   days = days_at_risk(history, setup)
-  claim_dates = history.claims.map(pick => pick.date()).sorted()
+  claim_dates = history.claim_dates().sorted()
   expected_heading(setup)
     + expected_history(id, history.dates())
     + expected_slices(days)
@@ -215,7 +221,7 @@ fn write_book(histories: [History]) {
     }
 
     policies.add("{id},{dates[0]},{dates[1]},{lapses.join(";")},{reinstatements.join(";")}\n")
-    for at, pick in history.claims { claims.push((at, "{id},{pick.date()}\n")) }
+    for at, date in history.claim_dates() { claims.push((at, "{id},{date}\n")) }
   }
 
   write_file("p", policies)
@@ -257,6 +263,23 @@ test "each policy's trace matches the model" (histories: Histories, setup: Setup
   scenarios.run(main.main, autostart: false, () => {
     write_book(histories)
     check_traces(histories, setup)
+  })
+}
+
+test "a claim is refused just when it's from before the birth" (events: Events, claimed: Pick)
+    with scenarios {
+  history = History { events, claims: [], held_longer: 0, joined_older: 0 }
+  birth = history.dates()[0]
+  scenarios.run(main.main, autostart: false, () => {
+    write_book([history])
+    write_file("c", "policy,date\n0,{claimed.date()}\n")
+    result = run_command("p c --from 2097-01-01 --to 2100-12-31")
+    if claimed.date() < birth {
+      stderr = "exposure: c:2: the claim is from before the birth, on {birth}\n"
+      expect result == scenarios.CommandResult { exit_code: 1, stderr }
+    } else {
+      expect result.exit_code == 0
+    }
   })
 }
 
