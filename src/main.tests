@@ -144,10 +144,10 @@ test "a trace is refused for bad data about any other policy" with scenarios {
   })
 }
 
-test "a file that isn't UTF-8 can't be read" with scenarios {
+test "a file that isn't UTF-8 is bad data, and is refused with its line" with scenarios {
   with_sample(() => {
     write_file("claims.csv", concat([sample_claims, [0xe9], ",2023-01-01\n"]))
-    expect run_command(sample_study) == refused(2, `"claims.csv": it isn't UTF-8 text`)
+    expect run_command(sample_study) == refused(1, "claims.csv:7: the line isn't UTF-8")
   })
 }
 
