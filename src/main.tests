@@ -151,6 +151,30 @@ test "a file that isn't UTF-8 is bad data, and is refused with its line" with sc
   })
 }
 
+test "a file with one wrong byte is read, or refused as bad data with a line" (
+  is_in_claims: Bool,
+  position: u16,
+  new_byte: u8,
+) with scenarios {
+  name = if is_in_claims { "claims.csv" } else { "policies.csv" }
+  var damaged = copy if is_in_claims { sample_claims } else { sample_policies }
+  index = Int(position) % damaged.size
+  line = damaged[..index].count(byte => byte == '\n') + 1
+  damaged[index] = new_byte
+  with_sample(() => {
+    write_file(name, damaged)
+    result = run_command(sample_study)
+    if new_byte >= 0x80 {
+      expect result.stderr.starts_with("exposure: {name}:{line}: ")
+    }
+
+    if result.stderr != "" {
+      expect result.exit_code == 1 and result.stdout == ""
+      expect result.stderr.split(':').get(2)?.to_int() is not none
+    }
+  })
+}
+
 test "a wrong command line or a missing file exits with 2" with scenarios {
   with_sample(() => {
     expect run_command("policies.csv claims.csv --from 2023-01-02 --to 2023-01-01")
