@@ -41,5 +41,5 @@ SPEC.md leaves these open. Each has the answer that the program gives today.
   days, so the rows' years may differ from the total's in the last places.
 - Ids are compared exactly, including their case. Spaces around a cell or a heading are ignored.
 - A header that names a column twice is refused, even if the study doesn't use that column.
-- A file that isn't UTF-8 counts as one that can't be read, so it's refused with 2 and no line.
+- A file that isn't UTF-8 is bad data, even if the wrong byte is in a column that's ignored.
 - A trace checks both files in full, as a report does.

@@ -19,6 +19,7 @@ pub type Book {
 pub data BadLine { line: Int, problem: Problem }
 
 pub type Problem =
+  | not_utf8
   | not_csv(csv.ErrorKind)
   | missing_column(Text)
   | bad_date(column: Text, cell: Text)
@@ -32,6 +33,7 @@ pub type Problem =
 
 pub fn Problem.message(self) -> Text {
   match self {
+    :not_utf8 => "the line isn't UTF-8"
     :not_csv(kind) => "{kind.message()}"
     :missing_column(name) => "the header has no column called {name}"
     :bad_date(column, cell) => "{column} needs a real date, as YYYY-MM-DD, but has \"{cell}\""
@@ -45,7 +47,7 @@ pub fn Problem.message(self) -> Text {
   }
 }
 
-pub fn read_policies(policies_csv: Str) -> Book {
+pub fn read_policies(policies_csv: [u8]) -> Book {
   var book = Book {}
   each_row(policies_csv, ["policy", "birth", "start", "lapse", "reinstatement"], row => {
     id = cell(row, "policy")
@@ -58,7 +60,7 @@ pub fn read_policies(policies_csv: Str) -> Book {
   book
 }
 
-pub fn Book.read_claims(edit self, claims_csv: Str) {
+pub fn Book.read_claims(edit self, claims_csv: [u8]) {
   each_row(claims_csv, ["policy", "date"], row => {
     @add_claim(cell(row, "policy"), parse_date(cell(row, "date"), "date").day_number())
   })
@@ -140,7 +142,8 @@ fn cell(row: csv.Reader, column: Str) -> Str {
 
 // Every column is required, even if its cells may be blank. Otherwise a misspelled "lapse" would
 // leave every policy in force.
-fn each_row(text: Str, columns: [Str], handle: fn(csv.Reader) fails Problem) {
+fn each_row(file: [u8], columns: [Str], handle: fn(csv.Reader) fails Problem) {
+  text = decode(file)
   var rows = csv.named_reader(text, ',') catch e { fail not_csv(e) }
   rows.rename_columns(name => name.trim()) catch e { fail not_csv(e) }
   for column in columns {
@@ -152,6 +155,12 @@ fn each_row(text: Str, columns: [Str], handle: fn(csv.Reader) fails Problem) {
   while (rows.next() catch e { fail not_csv(e) }) {
     handle(rows) catch problem { fail BadLine { line: rows.line, problem } }
   }
+}
+
+fn decode(file: [u8]) -> Str {
+  if file.utf8() is some(text) { return text }
+  at = file.find_invalid_utf8() else panic("bytes that aren't UTF-8 go wrong somewhere")
+  fail BadLine { line: file[..at].count(byte => byte == '\n') + 1, problem: :not_utf8 }
 }
 
 fn not_csv(error: csv.ParseError) -> BadLine {

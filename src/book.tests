@@ -4,7 +4,7 @@ import ./helpers { policy }
 const header = "policy,birth,start,lapse,reinstatement\n"
 
 // Returns why the files are refused, or "" if they aren't.
-fn refusal(policies_csv: Str, claims_csv: Str = "policy,date\n") -> Text {
+fn refusal(policies_csv: [u8], claims_csv: [u8] = "policy,date\n") -> Text {
   {
     var book = read_policies(policies_csv)
     book.read_claims(claims_csv)
@@ -132,6 +132,6 @@ test "a damaged file is read or refused, and never panics or hangs" (position: u
   if new_byte is some(byte) { input[index] = byte } else { input.truncate(index) }
   _ = tasks.isolated(
     limits: tasks.Limits { cpu: :total(1s), memory: 1 << 28 },
-    () => refusal(input.utf8_lossy(), "policy,date\nA,2021-03-01\n").size,
+    () => refusal(input, "policy,date\nA,2021-03-01\n").size,
   )
 }

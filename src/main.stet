@@ -48,8 +48,8 @@ fn Options.dimensions(self) -> List<Dimension> {
   if @by.is_empty() { [:age, :policy_year] } else { Set.of(@by).keys() }
 }
 
-fn read_file(file: cli.File) -> Text {
-  io.read_text(file.path()) catch e { fail Failure.read_failed("{e}") }
+fn read_file(file: cli.File) -> List<u8> {
+  io.read(file.path()) catch e { fail Failure.read_failed("{e}") }
 }
 
 fn bad_line(file: cli.File, bad: book.BadLine) -> Failure {
