@@ -50,6 +50,13 @@ test "spaces around a heading are ignored, and can't hide a second column of tha
   ) == "1: {csv.ErrorKind.duplicate_column.message()}"
 }
 
+test "a no-break space can't hide a repeated policy or column" {
+  dates = ",1980-06-15,2020-03-10,,\n"
+  expect refusal("{header}A{dates}A\u{a0}{dates}") == `3: policy "A" is on an earlier line too`
+  expect refusal("policy,birth,start,lapse,reinstatement,lapse\u{a0}\n")
+    == "1: {csv.ErrorKind.duplicate_column.message()}"
+}
+
 test "a bad date is refused" {
   expect refusal(header + "A,1981-02-29,2020-03-10,,")
     == `2: birth needs a real date, as YYYY-MM-DD, but has "1981-02-29"`
