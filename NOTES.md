@@ -39,7 +39,8 @@ SPEC.md leaves these open. Each has the answer that the program gives today.
 - A group with no exposure has no row. A study with none has a total of 0, and `-` for its rate.
 - Years are shown to four places and rates to six, with halves rounded up. Each comes from the exact
   days, so the rows' years may differ from the total's in the last places.
-- Ids are compared exactly, including their case. Spaces around a cell or a heading are ignored.
+- Ids are compared exactly, including their case. Spaces around a cell or a heading are ignored,
+  including no-break spaces and Unicode's other kinds.
 - A header that names a column twice is refused, even if the study doesn't use that column.
 - A file that isn't UTF-8 is bad data, even if the wrong byte is in a column that's ignored.
 - A trace checks both files in full, as a report does.

@@ -3,6 +3,7 @@ part proofs/book
 
 import csv
 import time { Date }
+import unicode
 import ./calendar { Day }
 import ./groups { Origins }
 import ./policies { Lapse, Policy }
@@ -128,7 +129,7 @@ fn ListedDates.to_policy(self) -> Policy {
 fn read_days(row: csv.Reader, column: Str) -> List<Day> {
   dates = cell(row, column)
   if dates.is_empty() { return [] }
-  dates.split(';').map(text => parse_date(text.trim(), column).day_number())
+  dates.split(';').map(text => parse_date(unicode.trim(text), column).day_number())
 }
 
 fn parse_date(text: Str, column: Str) -> Date {
@@ -137,7 +138,7 @@ fn parse_date(text: Str, column: Str) -> Date {
 
 fn cell(row: csv.Reader, column: Str) -> Str {
   text = row.get(column) else panic("each_row has checked the header for this column")
-  text.trim()
+  unicode.trim(text)
 }
 
 // Every column is required, even if its cells may be blank. Otherwise a misspelled "lapse" would
@@ -145,7 +146,7 @@ fn cell(row: csv.Reader, column: Str) -> Str {
 fn each_row(file: [u8], columns: [Str], handle: fn(csv.Reader) fails Problem) {
   text = decode(file)
   var rows = csv.named_reader(text, ',') catch e { fail not_csv(e) }
-  rows.rename_columns(name => name.trim()) catch e { fail not_csv(e) }
+  rows.rename_columns(name => unicode.trim(name)) catch e { fail not_csv(e) }
   for column in columns {
     if not rows.names.has(column) {
       fail BadLine { line: rows.line, problem: :missing_column(column) }
@@ -172,7 +173,7 @@ spec fn lists_days(text: Str, days: [Day]) -> Bool {
   if text.is_empty() { return days.is_empty() }
   parts = text.parts(';')
   parts.size == days.size and every i, day in days {
-    parts[i].trim() == time.date_text(time.date_of_epoch_day(day))
+    unicode.trim(parts[i]) == time.date_text(time.date_of_epoch_day(day))
   }
 }
 

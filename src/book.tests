@@ -50,6 +50,24 @@ test "spaces around a heading are ignored, and can't hide a second column of tha
   ) == "1: {csv.ErrorKind.duplicate_column.message()}"
 }
 
+test "any kind of space is ignored, around every heading, cell and listed date" {
+  space = each(" ", "\t", "\u{a0}", "\u{2007}", "\u{202f}", "\u{3000}")
+
+  // Each _ is a place for the space.
+  policies_csv = """
+    _policy_,_birth_,_start_,_lapse_,_reinstatement_
+    _A_,_1980-06-15_,_2020-03-10_,_,_
+    B,1990-01-01,2020-01-01,_2020-05-01_;_2021-01-01_,_2020-06-01_
+    """
+
+  var book = read_policies(policies_csv.replace("_", space))
+  book.read_claims("_policy_,_date_\n_B_,_2021-02-01_".replace("_", space))
+  lapses = [("2020-05-01", "2020-06-01"), ("2021-01-01", "")]
+  expect book.find("A") == policy("1980-06-15", "2020-03-10")
+  expect book.find("B") == policy("1990-01-01", "2020-01-01", lapses, ["2021-02-01"])
+  expect refusal("{header}{space},1980-06-15,2020-03-10,,") == "2: the policy has no id"
+}
+
 test "a no-break space can't hide a repeated policy or column" {
   dates = ",1980-06-15,2020-03-10,,\n"
   expect refusal("{header}A{dates}A\u{a0}{dates}") == `3: policy "A" is on an earlier line too`
