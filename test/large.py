@@ -4,6 +4,7 @@
 import os
 import random
 import subprocess
+from bisect import bisect_left
 from datetime import date
 
 
@@ -25,10 +26,12 @@ def check(histories, first, last):
             claims_file.writelines(f"P{number},{iso(day)}\n" for day in claim_days)
             inside += sum(first <= day <= last for day in claim_days)
             outside += sum(day < first or day > last for day in claim_days)
+            in_order = sorted(claim_days)
             for begin, end in zip(changes[0::2], changes[1::2] + [last + 1]):
                 covered = range(max(begin, first), min(end, last + 1))
-                days += len(covered)
-                claims += sum(day in covered for day in claim_days)
+                if covered:
+                    days += len(covered)
+                    claims += bisect_left(in_order, covered.stop) - bisect_left(in_order, covered.start)
 
     command = [os.environ["PROGRAM"], "policies.csv", "claims.csv", "--age", "nearest"]
     command += ["--from", iso(first), "--to", iso(last)]
@@ -54,3 +57,6 @@ check(ordinary_histories(1_000_000), date(2015, 1, 1).toordinal(), date(2024, 12
 # These span the whole calendar, and the second lapses 100,000 times.
 end = date.max.toordinal()
 check([(1, [100], [1, 100, end]), (1, list(range(1, 2_000_002, 10)), [5, 15, end])], 1, end)
+
+# This one lapses every fourth day and claims every third, so it can't be gone through for each claim.
+check([(1, list(range(1, end, 2)), range(1, end, 3))], 1, end)
