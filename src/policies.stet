@@ -34,6 +34,16 @@ pub fn Policy.covers(self, day: Day) -> Bool {
   @origins.start.day_number() <= day and not @lapses.any(lapse => lapse.includes(day))
 }
 
+// Gives the same answer as `covers`, without going through the whole history.
+pub fn Policy.covers_by_search(self, day: Day) -> Bool {
+  claim result == @covers(day)
+
+  // Only the latest lapse to have begun can still be going on.
+  begun = @lapses.partition_point(lapse => lapse.date <= day)
+  is_lapsed = @lapses[..begun].last() is some(latest) and latest.includes(day)
+  @origins.start.day_number() <= day and not is_lapsed
+}
+
 // Returns the periods inside `window` that the policy covers, in order.
 pub fn Policy.cover_within(self, window: Period) -> List<Period> {
   claim every day: Day {

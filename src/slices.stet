@@ -31,7 +31,7 @@ pub fn Study.verdict(self, policy: Policy, day: Day) -> Verdict {
   claim cost.steps() <= 1000
 
   if not @window.has(day) { return :outside_study }
-  if not policy.covers(day) { return :not_covered }
+  if not policy.covers_by_search(day) { return :not_covered }
   :counted(groups.group_on(policy.origins, day, @conventions))
 }
 
