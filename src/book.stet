@@ -12,6 +12,15 @@ pub type Book {
   pub readonly policies: List<Policy> = [],
   positions: Map<Text, Size> = Map(),  // Where each id's policy is in the list.
 }
+  // Each id leads to a policy, and no two lead to the same one.
+  claim every id: Text {
+    if @positions.get(id) is some(position) { position < @policies.size }
+  }
+
+  claim every a: Text, b: Text {
+    if a != b and @positions.has(a) { @positions.get(a) != @positions.get(b) }
+  }
+
   // Nobody has a claim from before they were born.
   claim every policy in @policies {
     every day in policy.claims { policy.origins.birth.day_number() <= day }
@@ -68,6 +77,17 @@ pub fn Book.read_claims(edit self, claims_csv: [u8]) {
 }
 
 fn Book.add_claim(edit self, id: Str, day: Day) {
+  claim succeeds
+    == ((old self).find(id) is some(policy) and policy.origins.birth.day_number() <= day)
+
+  // The claim goes to the policy with this id, and nothing else changes.
+  claim if succeeds and (old self).find(id) is some(before) {
+    @find(id) == Policy { ..before, claims: before.claims + [day] }
+  }
+
+  claim every other: Text { other == id or @find(other) == (old self).find(other) }
+  claim @policies.size == old @policies.size
+
   position = @positions.get(id) else fail Problem.unknown_id(id)
   birth = @policies[position].origins.birth
   if day < birth.day_number() { fail Problem.claim_before_birth(birth) }
