@@ -94,6 +94,35 @@ test "an id names exactly one policy" {
     == `2: policy "B" isn't in the file of policies`
 }
 
+// Each id gets a policy and a claim of its own, dated by its place in the list.
+fn check_ids(ids: [Text]) {
+  var policies_csv = "{header}", claims_csv = "policy,date\n"
+  for at, id in ids {
+    quoted = "\"" + id.replace("\"", "\"\"") + "\""
+    policies_csv.add("{quoted},{2000 + at}-01-01,{2000 + at}-02-01,,\n")
+    claims_csv.add("{quoted},{2000 + at}-03-01\n")
+  }
+
+  var book = read_policies(policies_csv)
+  book.read_claims(claims_csv)
+  expect book.policies.size == ids.size
+  for at, id in ids {
+    year = 2000 + at
+    expect book.find(id) == policy("{year}-01-01", "{year}-02-01", claims: ["{year}-03-01"])
+  }
+}
+
+test "ids that look alike are different policies" {
+  long = "7".repeat(300)
+  check_ids(["7", "007", "7.0", "#7", "a7", "A7", "A 7", "A,7", "policy", long + "1", long + "2"])
+}
+
+type DrawnIds = List<Text> where it.size <= 20
+
+test "any id is kept as it's written" (drawn: DrawnIds) {
+  check_ids(Set.of(drawn.map(text => "<{text}>")).keys())
+}
+
 test "a history can't begin before the birth or lapse before the start" {
   expect refusal(header + "A,2020-03-11,2020-03-10,,") == "2: the policy starts before the birth"
   expect refusal(header + "A,1980-06-15,2020-03-10,2020-03-09,")

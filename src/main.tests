@@ -113,6 +113,14 @@ test "a trace shows one policy's slices and claims" with scenarios {
   })
 }
 
+test "a trace shows an id as it's written, but for control characters" with scenarios {
+  with_sample(() => {
+    write_file("policies.csv", concat([sample_policies, "é\u{1b}c,2000-01-01,2020-01-01,,\n"]))
+    expect run_command("{sample_study} --trace é\u{1b}c").stdout
+      .contains("\nPolicy é\u{fffd}c: born 2000-01-01, started 2020-01-01\n")
+  })
+}
+
 test "a trace needs a policy that exists, and no --by" with scenarios {
   with_sample(() => {
     expect run_command("{sample_study} --trace P9")
