@@ -36,7 +36,8 @@ To see one policy's slices, and what became of each of its claims:
 | `--trace ID` | Print that policy's slices in place of the totals. |
 
 It exits with 1 for bad data, with 2 for a wrong option or a file that it can't read, and with 3 if
-output was lost. A million policies over ten years take about 2 seconds and 250 MB.
+the report or trace couldn't be written. As usual, a closed pipe gives 141. A million policies over
+ten years take about 2 seconds and 250 MB.
 
 ## The files
 Both are CSV in UTF-8, with a header, and dates are YYYY-MM-DD. Other columns are ignored.
@@ -61,6 +62,8 @@ Proved, for every history, study window, convention and choice of `--by`:
   accepted exactly when the birth, the start, and then lapses and reinstatements in turn are in order.
 - **Cover.** A policy covers a day exactly when, by that day, it has started and those dates have as
   many reinstatements as lapses.
+- **A claim's policy.** Given an id and a date, the claim goes to the policy with that id and to no
+  other. It's refused exactly when there's no such policy or the date is before the birth.
 - **Slices.** Each covered day inside the study is in exactly one of a policy's slices, and no other
   day is in any. So the slices add up to exactly those days. They're in order of date, and are cut
   only at a gap in cover or a change of group.
@@ -72,20 +75,21 @@ Proved, for every history, study window, convention and choice of `--by`:
   exposure.
 - **The total.** It has every covered day inside the study, and every claim on such a day, once.
 - **Other claims.** One is "outside the study" if its date is, and otherwise "not covered". The
-  report's two counts are each exact.
+  report's two counts are each exact. The steps to decide one claim have a fixed limit, however many
+  lapses its policy has.
 - **A claim in a trace.** Its verdict is worded by those same rules. It's counted exactly when one of
   the slices has its date, and then at that slice's age and policy year.
 - **Rounding.** Years and rates are the exact figures, rounded to the nearest last digit, with halves
   going up.
 
-Where the proofs stop: they begin at a policy's cells, its list of claim dates and the study's
+Where the proofs stop: they begin at a policy's cells, each claim's id and date, and the study's
 settings, and end at the figures, slices and verdicts. They're about runs that finish, so they don't
 rule out a crash, as when memory runs out.
 
 Only tested:
-- Before that: reading the options, splitting the CSV and finding each column, that a well-written
-  date is never refused, that every row becomes one policy, giving each claim to its policy, and
-  each refusal's file, line and exit code.
+- Before that: reading the options, splitting the CSV, finding and trimming each cell, that a
+  well-written date is never refused, that every row becomes one policy under its id or one claim on
+  its date, and each refusal's file, line and exit code.
 - After it: sorting and laying out the figures as text, and a trace's total and its one line for
   each claim.
 
