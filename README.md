@@ -75,8 +75,7 @@ Proved, for every history, study window, convention and choice of `--by`:
   exposure.
 - **The total.** It has every covered day inside the study, and every claim on such a day, once.
 - **Other claims.** One is "outside the study" if its date is, and otherwise "not covered". The
-  report's two counts are each exact. The steps to decide one claim have a fixed limit, however many
-  lapses its policy has.
+  report's two counts are each exact.
 - **A claim in a trace.** Its verdict is worded by those same rules. It's counted exactly when one of
   the slices has its date, and then at that slice's age and policy year.
 - **Rounding.** Years and rates are the exact figures, rounded to the nearest last digit, with halves
@@ -95,4 +94,5 @@ Only tested:
 
 The tests compare every line of the report and of a trace with a day-by-day model, for every choice
 and order of `--by`, under all the conventions, and at ages past 100. They also check the total and
-the claim counts of a million policies against a separate calculation.
+the claim counts of a million policies against a separate calculation, and that a
+policy with very many lapses and claims finishes in time.

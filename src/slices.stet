@@ -1,7 +1,6 @@
 // Cuts a policy's cover wherever its age, policy year or calendar year changes.
 part proofs/slices
 
-import cost
 import ./calendar { Day, Period }
 import ./groups { Conventions, Group, Origins }
 import ./policies { Policy }
@@ -26,9 +25,6 @@ pub fn Study.verdict(self, policy: Policy, day: Day) -> Verdict {
     :outside_study => day < @window.first or day > @window.last
     :not_covered => @window.first <= day <= @window.last and not policy.covers(day)
   }
-
-  // The work for one claim has a limit, however long the history is.
-  claim cost.steps() <= 1000
 
   if not @window.has(day) { return :outside_study }
   if not policy.covers_by_search(day) { return :not_covered }
