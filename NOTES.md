@@ -1,32 +1,20 @@
 # Notes
 
 ## Open questions
-SPEC.md leaves these open. Each has the answer that the program gives today.
+Each has the answer that the program gives today.
 
-- **Does a claim end the cover?** No, as in health or accident insurance. A policy can have many
-  claims, and only a lapse ends its cover. For a study of deaths, the data has to lapse the policy
-  on the day after the death.
-- **Is the day of a lapse covered?** No. It's the first day without cover, so a claim on that day
-  isn't counted. The start date and the day of a reinstatement are covered.
-- **When does age nearest birthday change?** Six calendar months after each birthday, and not at
-  the midpoint in days, which can be a day or two away. The months count from the date of birth, so
-  for someone born on 29 February it's always 29 August. The alternative is to count from that
-  year's birthday, which would give 28 August or 1 September in a common year.
-- **What about other dates that don't exist?** The leap-day convention moves them too. That covers
-  the anniversary of a policy that started on 29 February, and a half-birthday such as 31 April.
-  So `--leap-day` also changes the age nearest of some people who weren't born on a leap day, though
-  the output's heading names only 29 February. The alternative is a fixed rule for those dates.
-- **Is a claim from before the birth bad data?** Yes, under rule 6, so it's refused. The
-  alternative is to set it aside, like a claim between the birth and the policy's start.
-- **Is any age too old?** No. A birth in 0080, mistyped for 1980, gives rows at age 1940, and shows
-  nowhere if the rows aren't split by age. The alternative is to refuse ages past a stated limit.
-- **Is a repeated claim a mistake?** No. Two claims on one policy and one date are two claims, so a
-  row that was exported twice counts twice. The alternative is to refuse it, or give claims ids.
-- **How long is a year of exposure?** 365.25 days. The days are exact, and are always printed.
+- **Does a death end the customer's other policies?** No. The files don't say which policies share a
+  customer, so each policy is one life, and needs its own claim. The alternative is a column that
+  names the customer.
+- **Is a table's misspelled `policy_year` heading a mistake?** Not by itself. That column is
+  optional, so "Policy Year" is ignored like any other. The table is then refused if it has two rows
+  for one age, but otherwise each rate applies to every policy year. The alternative is to refuse a
+  table with any other column.
 
 ## Rules that must always hold
 1. A policy's slices add up to exactly its covered days inside the study. No day is lost, no day is
-   counted twice, and no day of a lapse is counted.
+   counted twice, and no day of a lapse is counted. With `--deaths`, a lapse on the day of death
+   only records the death, so it isn't a lapse here.
 2. Every day of a slice has the age, policy year and calendar year that the slice is counted under.
 3. Each covered claim inside the study is counted once, in the group that applied on its date. No
    other claim is counted.
@@ -36,8 +24,28 @@ SPEC.md leaves these open. Each has the answer that the program gives today.
    rate.
 7. The total line has every covered day and counted claim, whatever the rows are split by.
 8. A policy's slices are in order of date, and are cut only where its group or its cover changes.
+9. With `--deaths`, nobody is exposed after dying, nobody dies twice, and a counted death's own day
+   is exposure in its group.
+10. Each covered day in the study adds its own rate to the expected claims exactly once, so the total
+    is the same however the rows are split.
+11. A missing rate is never taken as zero.
 
 ## Other rules
+### Settled by the owner
+These were open questions. Only the first three change with `--deaths`.
+- A claim doesn't end the cover. A policy can have many claims, and only a lapse ends its cover.
+- The day of a lapse isn't covered, so a claim on it isn't counted. The start date and the day of a
+  reinstatement are covered.
+- Two claims on one policy and one date are two claims, even if a row was just exported twice.
+- Age nearest birthday changes six calendar months after each birthday. The months count from the
+  date of birth, so for someone born on 29 February it's always 29 August.
+- The leap-day convention moves every date that doesn't exist, such as the anniversary of a policy
+  that started on 29 February, or a half-birthday on 31 April. The heading names only 29 February.
+- A claim from before the birth is bad data.
+- No age is too old. A birth in 0080, mistyped for 1980, gives rows at age 1940.
+- A year of exposure is 365.25 days. The days are exact, and are always printed.
+
+### Every study
 - A reinstatement doesn't restart the policy years. They always count from the start date.
 - A lapse can be on the start date or on the day of a reinstatement, and a reinstatement can be on
   the day of its lapse, which leaves no gap and doesn't cut a slice.
@@ -52,4 +60,28 @@ SPEC.md leaves these open. Each has the answer that the program gives today.
   are compared with their case, so a column "Lapse" beside "lapse" is ignored. Any number of them
   may be empty, but two that hold just the same spaces count as a repeat.
 - A file that isn't UTF-8 is bad data, even if the wrong byte is in a column that's ignored.
-- A trace checks both files in full, as a report does.
+- A trace checks every file in full, as a report does.
+
+### With `--deaths`
+- Each claim is the customer's death. No day after it is covered, whatever lapse the row lists, so a
+  death before the study leaves no exposure.
+- A lapse on the day of death leaves that day covered, even if it's also the start date or the day of
+  a reinstatement. A death while the policy is still lapsed from an earlier date is not covered.
+- A second death on one policy is bad data, and so is one before the policy's start or before any of
+  its reinstatements. It's refused with that claim's line, inside the study or not.
+- The heading says that each claim is a death. A trace shows the history as the file lists it.
+
+### With `--expected`
+- A table's age is a whole number from 0, on the study's own basis. Its policy year is a whole number
+  from 1, or blank. Both are just digits, of any length, and 040 is the same as 40.
+- A rate is claims per year, from 0 to 100: digits, optionally with a point and one to eight more.
+- Anything else in those cells is bad data, and so is a second row for one age and policy year (or
+  both blank), even if the study doesn't need that row. The order of the rows doesn't matter.
+- A day takes the rate for its age and policy year, or else its age's row with no policy year. It
+  expects that rate divided by 365.25.
+- If a covered day in the study has no rate, nothing is printed and the exit code is 1. The message
+  names the table, the lowest such age, and that age's lowest such policy year. A group with no
+  exposure needs no rate, and a trace needs rates only for its own policy.
+- A report ends with the columns `expected` and `a/e`, and a trace with `expected`. They're shown to
+  four places, with halves rounded up, and come from exact figures. `a/e` is `-` only when exactly
+  nothing is expected.
