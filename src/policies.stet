@@ -5,8 +5,13 @@ import ./groups { Origins }
 // A break in cover. `date` is the first day without cover, and `reinstated` the first day back.
 pub data Lapse { date: Day, reinstated: Day? }
 
-pub data Policy { origins: Origins, lapses: List<Lapse>, claims: List<Day> = [] }
-  where is_in_order(lapses)
+// The lapses are as the file lists them, even if the customer's death has ended the cover.
+pub data Policy {
+  origins: Origins,
+  lapses: List<Lapse>,
+  claims: List<Day> = [],
+  death: Day? = none,
+} where is_in_order(lapses)
 
 // Says whether each lapse ends before the next begins. Only the last may have no end.
 pub fn is_in_order(lapses: [Lapse]) -> Bool {
@@ -30,18 +35,27 @@ fn Lapse.includes(self, day: Day) -> Bool {
   @date <= day and not (@reinstated is some(back) and back <= day)
 }
 
+// Says whether the policy has started by this day, and the customer hasn't died before it.
+fn Policy.spans(self, day: Day) -> Bool {
+  @origins.start.day_number() <= day and not (@death is some(died) and died < day)
+}
+
+// A lapse on the day of death only records the death, and takes no cover away.
+fn Policy.is_record_of_death(self, lapse: Lapse) -> Bool { @death == lapse.date }
+
 pub fn Policy.covers(self, day: Day) -> Bool {
-  @origins.start.day_number() <= day and not @lapses.any(lapse => lapse.includes(day))
+  @spans(day) and not @lapses.any(lapse => lapse.includes(day) and not @is_record_of_death(lapse))
 }
 
 // Gives the same answer as `covers`, without going through the whole history.
 pub fn Policy.covers_by_search(self, day: Day) -> Bool {
   claim result == @covers(day)
 
+  if not @spans(day) { return false }
+
   // Only the latest lapse to have begun can still be going on.
-  begun = @lapses.partition_point(lapse => lapse.date <= day)
-  is_lapsed = @lapses[..begun].last() is some(latest) and latest.includes(day)
-  @origins.start.day_number() <= day and not is_lapsed
+  begun = @lapses.partition_point(lapse => lapse.date <= day and not @is_record_of_death(lapse))
+  not (@lapses[..begun].last() is some(latest) and latest.includes(day))
 }
 
 // Returns the periods inside `window` that the policy covers, in order.
@@ -53,6 +67,7 @@ pub fn Policy.cover_within(self, window: Period) -> List<Period> {
   // There's a gap between each period and the next.
   claim every i in 1..result.size { result[i - 1].last + 1 < result[i].first }
 
+  end = if @death is some(died) { min(died, window.last) } else { window.last }
   var cover = List<Period>(), first = max(@origins.start.day_number(), window.first)
   for at, lapse in @lapses {
     invariant first >= @origins.start.day_number() and first >= window.first
@@ -62,20 +77,22 @@ pub fn Policy.cover_within(self, window: Period) -> List<Period> {
     }
 
     invariant every earlier in @lapses[..at] {
-      earlier.reinstated is some(back) and (back <= first or back == earlier.date)
+      @is_record_of_death(earlier)
+        or earlier.reinstated is some(back) and (back <= first or back == earlier.date)
     }
 
     invariant every i in 1..cover.size { cover[i - 1].last + 1 < cover[i].first }
     invariant if cover.last() is some(latest) { latest.last + 1 < first }
 
-    if lapse.reinstated == lapse.date { continue }  // It leaves no gap.
+    // It leaves no gap.
+    if lapse.reinstated == lapse.date or @is_record_of_death(lapse) { continue }
     proof dates_rise(@lapses, at)
-    last = min(lapse.date - 1, window.last)
+    last = min(lapse.date - 1, end)
     if first <= last { cover.push(Period { first, last }) }
     reinstated = lapse.reinstated else return cover
     first = max(first, reinstated)
   }
 
-  if first <= window.last { cover.push(Period { first, last: window.last }) }
+  if first <= end { cover.push(Period { first, last: end }) }
   cover
 }

@@ -35,3 +35,39 @@ test "changes on the same day take effect in turn" {
   expect cover_in_2021("2020-03-10", [("2021-04-01", "2021-05-01"), ("2021-05-01", "")])
     == [period("2021-01-01", "2021-03-31")]
 }
+
+// Also checks that the three ways to ask about cover agree on every day of the year.
+fn cover_until_death(death: Str, start: Str, lapses: [(Str, Str)] = []) -> List<Period> {
+  died = Policy { ..policy("1950-06-15", start, lapses), death: day(death) }
+  year = period("2021-01-01", "2021-12-31")
+  cover = died.cover_within(year)
+  for today in year.first..=year.last {
+    expect died.covers(today) == cover.any(covered => covered.has(today))
+    expect died.covers_by_search(today) == died.covers(today)
+  }
+
+  cover
+}
+
+test "no day after a death is covered" {
+  to_april = [period("2021-01-01", "2021-04-01")]
+  expect cover_until_death("2021-04-01", "2020-03-10") == to_april
+  expect cover_until_death("2021-04-01", "2020-03-10", [("2021-09-01", "")]) == to_april
+  expect cover_until_death("2020-12-31", "2020-03-10").is_empty()
+  expect cover_until_death("2022-04-01", "2020-03-10") == [period("2021-01-01", "2021-12-31")]
+}
+
+test "a lapse on the day of death leaves that day covered" {
+  at_death = ("2021-04-01", "")
+  one_day = period("2021-04-01", "2021-04-01")
+  expect cover_until_death("2021-04-01", "2020-03-10", [at_death])
+    == [period("2021-01-01", "2021-04-01")]
+  expect cover_until_death("2021-04-01", "2021-04-01", [at_death]) == [one_day]
+  expect cover_until_death("2021-04-01", "2020-03-10", [("2021-02-01", "2021-04-01"), at_death])
+    == [period("2021-01-01", "2021-01-31"), one_day]
+}
+
+test "a death doesn't undo an earlier lapse" {
+  expect cover_until_death("2021-04-01", "2020-03-10", [("2021-03-31", "")])
+    == [period("2021-01-01", "2021-03-30")]
+}
