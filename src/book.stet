@@ -10,6 +10,7 @@ import ./policies { Lapse, Policy }
 
 pub type Book {
   pub readonly policies: List<Policy> = [],
+  claims_are_deaths: Bool,
   positions: Map<Text, Size> = Map(),  // Where each id's policy is in the list.
 }
   // Each id leads to a policy, and no two lead to the same one.
@@ -26,6 +27,14 @@ pub type Book {
     every day in policy.claims { policy.origins.birth.day_number() <= day }
   }
 
+  // In a study of deaths, a policy's only claim is its death. In any other, nobody dies.
+  claim every policy in @policies {
+    match policy.death {
+      some(died) => @claims_are_deaths and policy.claims == [died]
+      none => not @claims_are_deaths or policy.claims.is_empty()
+    }
+  }
+
 pub data BadLine { line: Int, problem: Problem }
 
 pub type Problem =
@@ -40,6 +49,9 @@ pub type Problem =
   | lapses_before_start
   | lapses_out_of_order
   | claim_before_birth(Date)
+  | second_death(Date)
+  | death_before_start(Date)
+  | death_before_reinstatement(Date)
 
 pub fn Problem.message(self) -> Text {
   match self {
@@ -54,11 +66,14 @@ pub fn Problem.message(self) -> Text {
     :lapses_before_start => "the policy lapses before it starts"
     :lapses_out_of_order => "lapses and reinstatements have to take turns, in order of date"
     :claim_before_birth(birth) => "the claim is from before the birth, on {birth}"
+    :second_death(first) => "the policy already has a death, on {first}"
+    :death_before_start(start) => "the death is before the policy's start, on {start}"
+    :death_before_reinstatement(back) => "the death is before a reinstatement, on {back}"
   }
 }
 
-pub fn read_policies(policies_csv: [u8]) -> Book {
-  var book = Book {}
+pub fn read_policies(policies_csv: [u8], claims_are_deaths: Bool = false) -> Book {
+  var book = Book { claims_are_deaths }
   each_row(policies_csv, ["policy", "birth", "start", "lapse", "reinstatement"], row => {
     id = cell(row, "policy")
     if id.is_empty() { fail Problem.blank_id }
@@ -78,11 +93,14 @@ pub fn Book.read_claims(edit self, claims_csv: [u8]) {
 
 fn Book.add_claim(edit self, id: Str, day: Day) {
   claim succeeds
-    == ((old self).find(id) is some(policy) and policy.origins.birth.day_number() <= day)
+    == ((old self).find(id) is some(policy)
+      and policy.origins.birth.day_number() <= day
+      and (not @claims_are_deaths or can_die_on(policy, day)))
 
   // The claim goes to the policy with this id, and nothing else changes.
   claim if succeeds and (old self).find(id) is some(before) {
-    @find(id) == Policy { ..before, claims: before.claims + [day] }
+    death: Day? = if @claims_are_deaths { day } else { none }
+    @find(id) == Policy { ..before, claims: before.claims + [day], death }
   }
 
   claim every other: Text { other == id or @find(other) == (old self).find(other) }
@@ -91,7 +109,23 @@ fn Book.add_claim(edit self, id: Str, day: Day) {
   position = @positions.get(id) else fail Problem.unknown_id(id)
   birth = @policies[position].origins.birth
   if day < birth.day_number() { fail Problem.claim_before_birth(birth) }
+  if @claims_are_deaths {
+    check_death(@policies[position], day)
+    @policies[position].death = day
+  }
+
   @policies[position].claims.push(day)
+}
+
+fn check_death(policy: Policy, day: Day) {
+  if policy.death is some(died) { fail Problem.second_death(Date.from_day_number(died)) }
+  start = policy.origins.start
+  if day < start.day_number() { fail Problem.death_before_start(start) }
+  for lapse in policy.lapses {
+    if lapse.reinstated is some(back) and day < back {
+      fail Problem.death_before_reinstatement(Date.from_day_number(back))
+    }
+  }
 }
 
 pub fn Book.find(self, id: Str) -> read Policy? { @policies[try @positions.get(id)] }
@@ -118,7 +152,10 @@ fn read_dates(row: csv.Reader) -> ListedDates {
 fn ListedDates.to_policy(self) -> Policy {
   claim succeeds == @make_sense()
   claim if succeeds {
-    result.origins.birth == @birth and result.origins.start == @start and result.claims.is_empty()
+    result.origins.birth == @birth
+      and result.origins.start == @start
+      and result.claims.is_empty()
+      and result.death is none
   }
 
   claim if succeeds {
@@ -195,6 +232,15 @@ spec fn lists_days(text: Str, days: [Day]) -> Bool {
   parts.size == days.size and every i, day in days {
     unicode.trim(parts[i]) == time.date_text(time.date_of_epoch_day(day))
   }
+}
+
+// This is the policy's first claim, and nobody takes out or reinstates a policy after dying.
+spec fn can_die_on(policy: Policy, day: Day) -> Bool {
+  policy.claims.is_empty()
+    and policy.origins.start.day_number() <= day
+    and every lapse in policy.lapses {
+      if lapse.reinstated is some(back) { back <= day }
+    }
 }
 
 spec fn ListedDates.make_sense(self) -> Bool {

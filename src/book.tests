@@ -4,9 +4,9 @@ import ./helpers { policy }
 const header = "policy,birth,start,lapse,reinstatement\n"
 
 // Returns why the files are refused, or "" if they aren't.
-fn refusal(policies_csv: [u8], claims_csv: [u8] = "policy,date\n") -> Text {
+fn refusal(policies_csv: [u8], claims_csv: [u8] = "policy,date\n", deaths: Bool = false) -> Text {
   {
-    var book = read_policies(policies_csv)
+    var book = read_policies(policies_csv, deaths)
     book.read_claims(claims_csv)
   } catch e {
     return "{e.line}: {e.problem.message()}"
@@ -136,6 +136,28 @@ test "a claim can't be from before the birth" {
     == "3: the claim is from before the birth, on 1980-06-15"
   expect refusal(header + row, "policy,date\nA,1980-06-14").starts_with("2: ")
   expect refusal(header + row, "policy,date\nA,1980-06-15") == ""
+}
+
+test "nobody dies twice" {
+  rows = header + "A,1950-01-01,2015-01-01,,\nB,1950-01-01,2015-01-01,,\n"
+  claims =
+    "policy,date\nA,2023-03-01\nB,2023-03-01\nA,{each("2022-01-01", "2023-03-01", "2024-01-01")}"
+  expect refusal(rows, claims, deaths: true) == "4: the policy already has a death, on 2023-03-01"
+  expect refusal(rows, claims) == ""
+}
+
+test "a death can't be before the start or any reinstatement" {
+  unbroken = header + "A,1950-01-01,2015-01-01,,\n"
+  expect refusal(unbroken, "policy,date\nA,2014-12-31", deaths: true)
+    == "2: the death is before the policy's start, on 2015-01-01"
+  expect refusal(unbroken, "policy,date\nA,2015-01-01", deaths: true) == ""
+
+  lapsed = header + "A,1950-01-01,2015-01-01,2016-01-01;2020-01-01;2022-01-01,2016-02-01;2020-06-01"
+  died = each("2016-02-01", "2019-12-31", "2020-01-01", "2020-05-31")
+  expect refusal(lapsed, "policy,date\nA,{died}", deaths: true)
+    == "2: the death is before a reinstatement, on 2020-06-01"
+  expect refusal(lapsed, "policy,date\nA,{died}") == ""
+  expect refusal(lapsed, "policy,date\nA,2020-06-01", deaths: true) == ""
 }
 
 test "lapses and reinstatements have to take turns" {

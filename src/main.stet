@@ -19,6 +19,7 @@ data Options {
   age: AgeBasis = :last,       // which birthday gives the age
   leap_day: LeapDay = :feb28,  // where 29 February falls in a common year
   by: List<Dimension>,         // what to split the rows by; without this, age and policy year
+  deaths: Bool,                // treat each claim as the customer's death, which ends the cover
   trace: Text?,                // print this policy's slices and claims, in place of the totals
 }
   where from <= to, "--from is after --to",
@@ -41,6 +42,7 @@ fn Options.study(self) -> Study {
   Study {
     window: Period { first: @from.day_number(), last: @to.day_number() },
     conventions: Conventions { age_basis: @age, leap_day: @leap_day },
+    claims_are_deaths: @deaths,
   }
 }
 
@@ -56,8 +58,11 @@ fn bad_line(file: cli.File, bad: book.BadLine) -> Failure {
   :bad_data("{file.text()}:{bad.line}: {bad.problem.message()}")
 }
 
-fn read_book(policies: cli.File, claims: cli.File) -> Book {
-  var business = book.read_policies(read_file(policies)) catch book.BadLine(bad) {
+fn read_book(policies: cli.File, claims: cli.File, claims_are_deaths: Bool) -> Book {
+  var business = book.read_policies(
+    read_file(policies),
+    claims_are_deaths,
+  ) catch book.BadLine(bad) {
     fail bad_line(policies, bad)
   }
 
@@ -78,7 +83,7 @@ fn answer(options: Options, business: Book) -> Text {
 }
 
 fn run(options: Options) {
-  output = answer(options, read_book(options.policies, options.claims))
+  output = answer(options, read_book(options.policies, options.claims, options.deaths))
   io.with_stdout(printer => printer(output)) catch e {
     fail Failure.write_failed("the output is incomplete: {e.text()}")
   }

@@ -4,6 +4,7 @@ import server/scenarios { CommandResult, run_command, start_command, write_file 
 const sample_policies: [u8] = embed "../sample/policies.csv"
 const sample_claims: [u8] = embed "../sample/claims.csv"
 const sample_study = "policies.csv claims.csv --from 2023-01-01 --to 2024-12-31"
+const study_of_2023 = "policies.csv claims.csv --from 2023-01-01 --to 2023-12-31"
 
 fn with_sample(scene: fn()) {
   scenarios.run(main, autostart: false, () => {
@@ -199,5 +200,78 @@ test "a reader that goes away ends the tool with 141" with scenarios {
     process = start_command(sample_study)
     process.close_output()
     expect process.wait_for_exit(1m) == 141
+  })
+}
+
+test "with --deaths, each claim ends its policy's cover" with scenarios {
+  policies = """
+    policy,birth,start,lapse,reinstatement
+    A,1952-07-01,2015-01-01,2023-03-31,
+    B,1952-07-01,2015-01-01,,
+    C,1950-01-01,2015-01-01,2023-02-01,
+    D,1940-01-01,2015-01-01,,
+    E,1948-01-01,2023-05-05,2023-05-05,
+    F,1947-01-01,2015-01-01,,
+    """
+
+  claims = """
+    policy,date
+    A,2023-03-31
+    B,2023-07-01
+    C,2023-02-02
+    D,2022-12-31
+    E,2023-05-05
+    F,2024-01-01
+    """
+
+  expected = """
+    Study from 2023-01-01 to 2023-12-31, by age last birthday.
+    In a common year, 29 February falls on 28 February.
+    Each claim is a death, which ends the cover.
+    A year is 365.25 days, and a rate is claims per year.
+
+      age  days   years  claims        rate
+       70   271  0.7420       1    1.347786
+       71     1  0.0027       1  365.250000
+       73    31  0.0849       0    0.000000
+       75     1  0.0027       1  365.250000
+       76   365  0.9993       0    0.000000
+    total   669  1.8316       3    1.637892
+
+    Claims: 3 counted, 1 not covered, 2 outside the study
+
+    """
+
+  scenarios.run(main, autostart: false, () => {
+    write_file("policies.csv", policies)
+    write_file("claims.csv", claims)
+    expect run_command("{study_of_2023} --deaths --by age") == CommandResult { stdout: expected }
+  })
+}
+
+test "a second death is refused with its line" with scenarios {
+  scenarios.run(main, autostart: false, () => {
+    write_file(
+      "policies.csv",
+      "policy,birth,start,lapse,reinstatement\nA,1950-01-01,2015-01-01,,\n",
+    )
+    write_file("claims.csv", "policy,date\nA,2023-03-01\nA,2023-03-01\n")
+    expect run_command("{study_of_2023} --deaths")
+      == refused(1, "claims.csv:3: the policy already has a death, on 2023-03-01")
+  })
+}
+
+test "a death before a reinstatement is refused, even outside the study" with scenarios {
+  policies = """
+    policy,birth,start,lapse,reinstatement
+    A,1950-01-01,2015-01-01,,
+    B,1950-01-01,2015-01-01,2020-01-01,2020-06-01
+    """
+
+  scenarios.run(main, autostart: false, () => {
+    write_file("policies.csv", policies)
+    write_file("claims.csv", "policy,date\nA,2023-03-01\nB,2020-05-31\n")
+    expect run_command("{study_of_2023} --deaths")
+      == refused(1, "claims.csv:3: the death is before a reinstatement, on 2020-06-01")
   })
 }

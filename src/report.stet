@@ -108,10 +108,13 @@ fn declaration(study: Study) -> Text {
     :mar1 => "1 March"
   }
 
-  """
+  var text = """
     Study from {date(study.window.first)} to {date(study.window.last)}, by age {study.conventions.age_basis.name} birthday.
     In a common year, 29 February falls on {leap_day}.
     """
+
+  if study.claims_are_deaths { text.add("\nEach claim is a death, which ends the cover.") }
+  text
 }
 
 fn figures(tally: Tally) -> List<Text> {

@@ -5,7 +5,7 @@ import ./calendar { Day, Period }
 import ./groups { Conventions, Group, Origins }
 import ./policies { Policy }
 
-pub data Study { window: Period, conventions: Conventions }
+pub data Study { window: Period, conventions: Conventions, claims_are_deaths: Bool = false }
 
 // A run of covered days that are all in one group.
 pub data Slice { period: Period, group: Group }
