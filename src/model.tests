@@ -47,15 +47,25 @@ fn History.dates(self) -> List<Date> {
   dates
 }
 
-// The claims that make sense. One from before the birth is refused, which has a test of its own.
-fn History.claim_dates(self) -> List<Date> {
+// The claims that make sense. The others are refused, which has tests of its own.
+fn History.claim_dates(self, setup: Setup) -> List<Date> {
+  dates = @claims.map(pick => pick.date())
+  if setup.deaths {
+    return copy dates.filter(date => @can_die_on(date)).first_items(1)
+  }
+
   birth = @dates()[0]
-  @claims.map(pick => pick.date()).filter(date => birth <= date)
+  dates.filter(date => birth <= date)
+}
+
+// The start and the reinstatements are every other event.
+fn History.can_die_on(self, date: Date) -> Bool {
+  @dates()[1..].chunks(2).all(pair => pair[0] <= date)
 }
 
 type Basis = last | next | nearest
 type Leap = feb28 | mar1
-data Setup { one_end: Pick, other_end: Pick, basis: Basis, leap: Leap }
+data Setup { one_end: Pick, other_end: Pick, basis: Basis, leap: Leap, deaths: Bool }
 
 fn Setup.from(self) -> Date { min(@one_end.date(), @other_end.date()) }
 fn Setup.to(self) -> Date { max(@one_end.date(), @other_end.date()) }
@@ -98,6 +108,7 @@ fn days_at_risk(history: History, setup: Setup) -> List<DayAtRisk> {
   (birth, start) = (dates[0], dates[1])
   age_month = if setup.basis == :nearest { (birth.month + 5) % 12 + 1 } else { birth.month }
   var days = List<DayAtRisk>(), age = if setup.basis == :next { 1 } else { 0 }, policy_year = 1
+  death: Date? = if setup.deaths { history.claim_dates(setup).first() } else { none }
   var is_in_force = false
   for today in birth.through(setup.to()) {
     if today > birth and is_celebrated(today, age_month, birth.day, setup.leap) { age += 1 }
@@ -106,12 +117,15 @@ fn days_at_risk(history: History, setup: Setup) -> List<DayAtRisk> {
     }
 
     for event in dates[1..] {
-      if event == today { is_in_force = not is_in_force }
+      only_records_death = is_in_force and today == death
+      if event == today and not only_records_death { is_in_force = not is_in_force }
     }
 
     if is_in_force and today >= setup.from() {
       days.push(DayAtRisk { date: today, age, policy_year })
     }
+
+    if today == death { break }
   }
 
   days
@@ -131,10 +145,13 @@ fn rounded(a: Int, b: Int) -> Text {
 
 fn expected_heading(setup: Setup) -> List<Text> {
   leap_day = if setup.leap == :feb28 { "28 February" } else { "1 March" }
-  [
+  var lines: List<Text> = [
     "Study from {setup.from()} to {setup.to()}, by age {setup.basis.name} birthday.",
     "In a common year, 29 February falls on {leap_day}.",
   ]
+
+  if setup.deaths { lines.push("Each claim is a death, which ends the cover.") }
+  lines
 }
 
 fn expected_report(histories: [History], setup: Setup, columns: [Column]) -> List<Text> {
@@ -142,7 +159,7 @@ fn expected_report(histories: [History], setup: Setup, columns: [Column]) -> Lis
   for history in histories {
     at_risk = days_at_risk(history, setup)
     for day in at_risk { days.increment(day.row(columns)) }
-    for date in history.claim_dates() {
+    for date in history.claim_dates(setup) {
       if at_risk.first_where(day => day.date == date) is some(day) {
         claims.push(day.row(columns))
       } else if setup.from() <= date <= setup.to() {
@@ -170,7 +187,7 @@ fn expected_report(histories: [History], setup: Setup, columns: [Column]) -> Lis
 
 fn expected_trace(id: Int, history: History, setup: Setup) -> List<Text> {
   days = days_at_risk(history, setup)
-  claim_dates = history.claim_dates().sorted()
+  claim_dates = history.claim_dates(setup).sorted()
   expected_heading(setup)
     + expected_history(id, history.dates())
     + expected_slices(days)
@@ -211,7 +228,7 @@ fn expected_slices(days: [DayAtRisk]) -> List<Text> {
   lines
 }
 
-fn write_book(histories: [History]) {
+fn write_book(histories: [History], setup: Setup) {
   var policies = "policy,birth,start,lapse,reinstatement\n", claims = List<(Int, Text)>()
   for id, history in histories {
     dates = history.dates()
@@ -221,7 +238,7 @@ fn write_book(histories: [History]) {
     }
 
     policies.add("{id},{dates[0]},{dates[1]},{lapses.join(";")},{reinstatements.join(";")}\n")
-    for at, date in history.claim_dates() { claims.push((at, "{id},{date}\n")) }
+    for at, date in history.claim_dates(setup) { claims.push((at, "{id},{date}\n")) }
   }
 
   write_file("p", policies)
@@ -233,7 +250,9 @@ fn write_book(histories: [History]) {
 // Returns the output's lines, without their padding or the blank ones.
 fn run_study(setup: Setup, options: Str) -> List<Text> {
   conventions = "--age {setup.basis.name} --leap-day {setup.leap.name}"
-  result = run_command("p c --from {setup.from()} --to {setup.to()} {conventions} {options}")
+  deaths = if setup.deaths { "--deaths" } else { "" }
+  result =
+    run_command("p c --from {setup.from()} --to {setup.to()} {conventions} {deaths} {options}")
   expect result.exit_code == 0 and result.stderr == ""
   result.stdout.lines()
     .filter(line => not line.is_empty())
@@ -254,14 +273,14 @@ fn check_traces(histories: [History], setup: Setup) {
 test "the report matches the model" (histories: Histories, setup: Setup, asked: Columns)
     with scenarios {
   scenarios.run(main.main, autostart: false, () => {
-    write_book(histories)
+    write_book(histories, setup)
     check_report(histories, setup, asked)
   })
 }
 
 test "each policy's trace matches the model" (histories: Histories, setup: Setup) with scenarios {
   scenarios.run(main.main, autostart: false, () => {
-    write_book(histories)
+    write_book(histories, setup)
     check_traces(histories, setup)
   })
 }
@@ -271,7 +290,7 @@ test "a claim is refused just when it's from before the birth" (events: Events, 
   history = History { events, claims: [], held_longer: 0, joined_older: 0 }
   birth = history.dates()[0]
   scenarios.run(main.main, autostart: false, () => {
-    write_book([history])
+    write_book([history], from_2097_to_2100(:last, :feb28))
     write_file("c", "policy,date\n0,{claimed.date()}\n")
     result = run_command("p c --from 2097-01-01 --to 2100-12-31")
     if claimed.date() < birth {
@@ -280,6 +299,37 @@ test "a claim is refused just when it's from before the birth" (events: Events, 
     } else {
       expect result.exit_code == 0
     }
+  })
+}
+
+test "a death is refused just when it's before the start or a reinstatement" (
+  events: Events,
+  died: Pick,
+) with scenarios {
+  history = History { events, claims: [died], held_longer: 0, joined_older: 0 }
+  setup = from_2097_to_2100(:last, :feb28, deaths: true)
+  scenarios.run(main.main, autostart: false, () => {
+    write_book([history], setup)
+    if history.can_die_on(died.date()) {
+      check_report([history], setup, [])
+    } else {
+      write_file("c", "policy,date\n0,{died.date()}\n")
+      result = run_command("p c --from 2097-01-01 --to 2100-12-31 --deaths")
+      expect result.exit_code == 1 and result.stdout == ""
+      expect result.stderr.starts_with("exposure: c:2: ")
+    }
+  })
+}
+
+test "a death on the day of the last event matches the model" (events: Events, drawn: Setup)
+    with scenarios {
+  died = events.max_by(event => event.date()) else panic("every history has a birth")
+  history = History { events, claims: [died], held_longer: 0, joined_older: 0 }
+  setup = Setup { ..drawn, other_end: died, deaths: true }
+  scenarios.run(main.main, autostart: false, () => {
+    write_book([history], setup)
+    check_report([history], setup, [])
+    check_traces([history], setup)
   })
 }
 
@@ -307,15 +357,15 @@ fn centenarian() -> History {
   }
 }
 
-fn from_2097_to_2100(basis: Basis, leap: Leap) -> Setup {
+fn from_2097_to_2100(basis: Basis, leap: Leap, deaths: Bool = false) -> Setup {
   one_end = Pick { year: 2097, day_of_year: :jan1 }
-  Setup { one_end, other_end: Pick { year: 2100, day_of_year: :dec31 }, basis, leap }
+  Setup { one_end, other_end: Pick { year: 2100, day_of_year: :dec31 }, basis, leap, deaths }
 }
 
 test "a centenarian matches the model under every convention" with scenarios {
-  setup = from_2097_to_2100(each(Basis.all), each(Leap.all))
+  setup = from_2097_to_2100(each(Basis.all), each(Leap.all), each(false, true))
   scenarios.run(main.main, autostart: false, () => {
-    write_book([centenarian()])
+    write_book([centenarian()], setup)
     check_report([centenarian()], setup, Column.all)
     check_traces([centenarian()], setup)
   })
@@ -324,8 +374,9 @@ test "a centenarian matches the model under every convention" with scenarios {
 test "every choice and order of columns matches the model" with scenarios {
   var asked = List<Column>()
   for _ in 0..each(0..=3) { asked.push(each(Column.all)) }
+  setup = from_2097_to_2100(:last, :feb28)
   scenarios.run(main.main, autostart: false, () => {
-    write_book([centenarian()])
-    check_report([centenarian()], from_2097_to_2100(:last, :feb28), asked)
+    write_book([centenarian()], setup)
+    check_report([centenarian()], setup, asked)
   })
 }
