@@ -9,6 +9,7 @@ import ./groups { AgeBasis, Conventions }
 import ./report
 import ./slices { Study }
 import ./totals { Dimension }
+import ./input
 
 // Prints exposure and claim rates for a book of insurance policies.
 data Options {
@@ -54,7 +55,7 @@ fn read_file(file: cli.File) -> List<u8> {
   io.read(file.path()) catch e { fail Failure.read_failed("{e}") }
 }
 
-fn bad_line(file: cli.File, bad: book.BadLine) -> Failure {
+fn bad_line(file: cli.File, bad: input.BadLine) -> Failure {
   :bad_data("{file.text()}:{bad.line}: {bad.problem.message()}")
 }
 
@@ -62,11 +63,11 @@ fn read_book(policies: cli.File, claims: cli.File, claims_are_deaths: Bool) -> B
   var business = book.read_policies(
     read_file(policies),
     claims_are_deaths,
-  ) catch book.BadLine(bad) {
+  ) catch input.BadLine(bad) {
     fail bad_line(policies, bad)
   }
 
-  business.read_claims(read_file(claims)) catch book.BadLine(bad) { fail bad_line(claims, bad) }
+  business.read_claims(read_file(claims)) catch input.BadLine(bad) { fail bad_line(claims, bad) }
   business
 }
 

@@ -1,0 +1,73 @@
+// What all the files share: reading their rows and cells, and the reasons to refuse a line.
+import csv
+import time { Date }
+import unicode
+
+pub data BadLine { line: Int, problem: Problem }
+
+pub type Problem =
+  | not_utf8
+  | not_csv(csv.ErrorKind)
+  | missing_column(Text)
+  | bad_date(column: Text, cell: Text)
+  | blank_id
+  | repeated_id(Text)
+  | unknown_id(Text)
+  | starts_before_birth
+  | lapses_before_start
+  | lapses_out_of_order
+  | claim_before_birth(Date)
+  | second_death(Date)
+  | death_before_start(Date)
+  | death_before_reinstatement(Date)
+
+pub fn Problem.message(self) -> Text {
+  match self {
+    :not_utf8 => "the line isn't UTF-8"
+    :not_csv(kind) => "{kind.message()}"
+    :missing_column(name) => "the header has no column called {name}"
+    :bad_date(column, cell) => "{column} needs a real date, as YYYY-MM-DD, but has \"{cell}\""
+    :blank_id => "the policy has no id"
+    :repeated_id(id) => "policy \"{id}\" is on an earlier line too"
+    :unknown_id(id) => "policy \"{id}\" isn't in the file of policies"
+    :starts_before_birth => "the policy starts before the birth"
+    :lapses_before_start => "the policy lapses before it starts"
+    :lapses_out_of_order => "lapses and reinstatements have to take turns, in order of date"
+    :claim_before_birth(birth) => "the claim is from before the birth, on {birth}"
+    :second_death(first) => "the policy already has a death, on {first}"
+    :death_before_start(start) => "the death is before the policy's start, on {start}"
+    :death_before_reinstatement(back) => "the death is before a reinstatement, on {back}"
+  }
+}
+
+pub fn cell(row: csv.Reader, column: Str) -> Str {
+  text = row.get(column) else panic("each_row has checked the header for this column")
+  unicode.trim(text)
+}
+
+// Every column is required, even if its cells may be blank. Otherwise a misspelled "lapse" would
+// leave every policy in force.
+pub fn each_row(file: [u8], columns: [Str], handle: fn(csv.Reader) fails Problem) {
+  text = decode(file)
+  var rows = csv.named_reader(text, ',') catch e { fail not_csv(e) }
+  rows.rename_columns(name => unicode.trim(name)) catch e { fail not_csv(e) }
+  for column in columns {
+    if not rows.names.has(column) {
+      fail BadLine { line: rows.line, problem: :missing_column(column) }
+    }
+  }
+
+  while (rows.next() catch e { fail not_csv(e) }) {
+    handle(rows) catch problem { fail BadLine { line: rows.line, problem } }
+  }
+}
+
+fn decode(file: [u8]) -> Str {
+  if file.utf8() is some(text) { return text }
+  at = file.find_invalid_utf8() else panic("bytes that aren't UTF-8 go wrong somewhere")
+  fail BadLine { line: file[..at].count(byte => byte == '\n') + 1, problem: :not_utf8 }
+}
+
+fn not_csv(error: csv.ParseError) -> BadLine {
+  BadLine { line: error.line, problem: :not_csv(error.kind) }
+}
