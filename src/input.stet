@@ -20,6 +20,10 @@ pub type Problem =
   | second_death(Date)
   | death_before_start(Date)
   | death_before_reinstatement(Date)
+  | bad_age(Text)
+  | bad_policy_year(Text)
+  | bad_rate(Text)
+  | repeated_rate(age: Text, policy_year: Text)
 
 pub fn Problem.message(self) -> Text {
   match self {
@@ -37,6 +41,13 @@ pub fn Problem.message(self) -> Text {
     :second_death(first) => "the policy already has a death, on {first}"
     :death_before_start(start) => "the death is before the policy's start, on {start}"
     :death_before_reinstatement(back) => "the death is before a reinstatement, on {back}"
+    :bad_age(cell) => "age needs a whole number from 0, but has \"{cell}\""
+    :bad_policy_year(cell) =>
+      "policy_year needs a whole number from 1, or a blank, but has \"{cell}\""
+    :bad_rate(cell) =>
+      "rate needs a number from 0 to 100, with up to eight places, but has \"{cell}\""
+    :repeated_rate(age, "") => "age {age} with no policy year is on an earlier line too"
+    :repeated_rate(age, year) => "age {age}, policy year {year} is on an earlier line too"
   }
 }
 
@@ -45,8 +56,8 @@ pub fn cell(row: csv.Reader, column: Str) -> Str {
   unicode.trim(text)
 }
 
-// Every column is required, even if its cells may be blank. Otherwise a misspelled "lapse" would
-// leave every policy in force.
+// Each of `columns` is required, even if its cells may be blank. Otherwise a misspelled "lapse"
+// would leave every policy in force.
 pub fn each_row(file: [u8], columns: [Str], handle: fn(csv.Reader) fails Problem) {
   text = decode(file)
   var rows = csv.named_reader(text, ',') catch e { fail not_csv(e) }
