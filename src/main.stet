@@ -6,6 +6,7 @@ import time { Date }
 import ./book { Book }
 import ./calendar { LeapDay, Period }
 import ./groups { AgeBasis, Conventions }
+import ./rates { MissingRate, RateTable }
 import ./report
 import ./slices { Study }
 import ./totals { Dimension }
@@ -13,15 +14,16 @@ import ./input
 
 // Prints exposure and claim rates for a book of insurance policies.
 data Options {
-  policies: cli.File,          // CSV with the columns policy, birth, start, lapse and reinstatement
-  claims: cli.File,            // CSV with the columns policy and date
-  from: Date,                  // the study's first day, as YYYY-MM-DD
-  to: Date,                    // the study's last day, which is included
-  age: AgeBasis = :last,       // which birthday gives the age
+  policies: cli.File,  // CSV with the columns policy, birth, start, lapse and reinstatement
+  claims: cli.File,  // CSV with the columns policy and date
+  from: Date,  // the study's first day, as YYYY-MM-DD
+  to: Date,  // the study's last day, which is included
+  age: AgeBasis = :last,  // which birthday gives the age
   leap_day: LeapDay = :feb28,  // where 29 February falls in a common year
-  by: List<Dimension>,         // what to split the rows by; without this, age and policy year
-  deaths: Bool,                // treat each claim as the customer's death, which ends the cover
-  trace: Text?,                // print this policy's slices and claims, in place of the totals
+  by: List<Dimension>,  // what to split the rows by; without this, age and policy year
+  deaths: Bool,  // treat each claim as the customer's death, which ends the cover
+  expected: cli.File?,  // compare with this CSV, which has age, rate and optionally policy_year
+  trace: Text?,  // print this policy's slices and claims, in place of the totals
 }
   where from <= to, "--from is after --to",
     trace is none or by.is_empty(), "--trace shows every slice, so it doesn't take --by"
@@ -33,17 +35,19 @@ Options is cli.Cli {
   to as "--to DATE",
   age as "--age",
   leap_day as "--leap-day",
-  by as "--by"
+  by as "--by",
+  expected as "--expected TABLE"
 }
 
 // The ways that a run can fail. Each one holds the message for the user.
 type Failure = bad_data(Text) | unknown_policy(Text) | read_failed(Text) | write_failed(Text)
 
-fn Options.study(self) -> Study {
+fn Options.study(self, take rate_table: RateTable?) -> Study {
   Study {
     window: Period { first: @from.day_number(), last: @to.day_number() },
     conventions: Conventions { age_basis: @age, leap_day: @leap_day },
     claims_are_deaths: @deaths,
+    rate_table,
   }
 }
 
@@ -71,8 +75,11 @@ fn read_book(policies: cli.File, claims: cli.File, claims_are_deaths: Bool) -> B
   business
 }
 
-fn answer(options: Options, business: Book) -> Text {
-  study = options.study()
+fn read_table(file: cli.File) -> RateTable {
+  rates.read_table(read_file(file)) catch input.BadLine(bad) { fail bad_line(file, bad) }
+}
+
+fn answer(options: Options, study: Study, business: Book) -> Text {
   if options.trace is some(id) {
     policy = business.find(id)
       else fail Failure.unknown_policy("there's no policy \"{id}\" in {options.policies.text()}")
@@ -84,7 +91,13 @@ fn answer(options: Options, business: Book) -> Text {
 }
 
 fn run(options: Options) {
-  output = answer(options, read_book(options.policies, options.claims, options.deaths))
+  business = read_book(options.policies, options.claims, options.deaths)
+  study = options.study(if options.expected is some(file) { read_table(file) } else { none })
+  output = answer(options, study, business) catch MissingRate { age, policy_year } {
+    file = options.expected else panic("only a table can lack a rate")
+    fail Failure.bad_data("{file.text()}: no rate for age {age}, policy year {policy_year}")
+  }
+
   io.with_stdout(printer => printer(output)) catch e {
     fail Failure.write_failed("the output is incomplete: {e.text()}")
   }

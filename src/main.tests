@@ -275,3 +275,140 @@ test "a death before a reinstatement is refused, even outside the study" with sc
       == refused(1, "claims.csv:3: the death is before a reinstatement, on 2020-06-01")
   })
 }
+
+test "with --expected, each row is compared with the table" with scenarios {
+  policies = """
+    policy,birth,start,lapse,reinstatement
+    A,1983-01-01,2022-07-01,,
+    B,1963-01-01,2020-01-01,2023-04-01,
+    """
+
+  claims = """
+    policy,date
+    A,2023-02-01
+    A,2023-02-01
+    A,2024-06-30
+    B,2023-03-31
+    B,2023-04-01
+    """
+
+  rates = """
+    age,policy_year,rate
+    40,,0.2
+    40,1,0.1
+    41,,0.36525
+    41,3,2
+    60,,0
+    99,,0.5
+    """
+
+  expected = """
+    Study from 2023-01-01 to 2024-12-31, by age last birthday.
+    In a common year, 29 February falls on 28 February.
+    A year is 365.25 days, and a rate is claims per year.
+
+      age  policy_year  days   years  claims      rate  expected      a/e
+       40            1   181  0.4956       2  4.035912    0.0496  40.3591
+       40            2   184  0.5038       0  0.000000    0.1008   0.0000
+       41            2   182  0.4983       1  2.006868    0.1820   5.4945
+       41            3   184  0.5038       0  0.000000    1.0075   0.0000
+       60            4    90  0.2464       1  4.058333    0.0000        -
+    total                821  2.2478       4  1.779537    1.3398   2.9854
+
+    Claims: 4 counted, 1 not covered, 0 outside the study
+
+    """
+
+  scenarios.run(main, autostart: false, () => {
+    write_file("policies.csv", policies)
+    write_file("claims.csv", claims)
+    write_file("rates.csv", rates)
+    expect run_command("{sample_study} --expected rates.csv") == CommandResult { stdout: expected }
+  })
+}
+
+test "deaths are compared with a table that has no policy years" with scenarios {
+  policies = """
+    policy,birth,start,lapse,reinstatement
+    A,1950-01-10,2010-04-01,2024-03-15,
+    B,1951-10-20,2012-06-01,2023-03-01,2023-05-01
+    """
+
+  rates = """
+    age,rate
+    71,0.01834567
+    72,0.0205
+    73,0.023
+    74,0.02575
+    """
+
+  expected = """
+    Study from 2023-01-01 to 2024-12-31, by age nearest birthday.
+    In a common year, 29 February falls on 28 February.
+    Each claim is a death, which ends the cover.
+    A year is 365.25 days, and a rate is claims per year.
+
+    calendar_year  days   years  claims      rate  expected      a/e
+             2023   669  1.8316       0  0.000000    0.0410   0.0000
+             2024   441  1.2074       1  0.828231    0.0276  36.2558
+            total  1110  3.0390       1  0.329054    0.0686  14.5777
+
+    Claims: 1 counted, 0 not covered, 0 outside the study
+
+    """
+
+  scenarios.run(main, autostart: false, () => {
+    write_file("policies.csv", policies)
+    write_file("claims.csv", "policy,date\nA,2024-03-15\n")
+    write_file("rates.csv", rates)
+    expect run_command(
+      "{sample_study} --age nearest --deaths --expected rates.csv --by calendar-year"
+    ) == CommandResult { stdout: expected }
+  })
+}
+
+test "a missing rate is refused, with the lowest age and policy year" with scenarios {
+  policies = """
+    policy,birth,start,lapse,reinstatement
+    A,1970-01-01,2020-01-01,,
+    B,1983-01-01,2022-07-01,,
+    """
+
+  scenarios.run(main, autostart: false, () => {
+    write_file("policies.csv", policies)
+    write_file("claims.csv", "policy,date\n")
+    write_file("rates.csv", "age,policy_year,rate\n40,1,0.001\n41,,0.002\n")
+    expect run_command("{study_of_2023} --expected rates.csv --by calendar-year")
+      == refused(1, "rates.csv: no rate for age 40, policy year 2")
+  })
+}
+
+test "a repeated rate is refused, even if the study doesn't need it" with scenarios {
+  rates = """
+    age,policy_year,rate
+    40,,0.001
+    90,1,0.1
+    90,,0.2
+    90,1,0.1
+    """
+
+  scenarios.run(main, autostart: false, () => {
+    write_file(
+      "policies.csv",
+      "policy,birth,start,lapse,reinstatement\nA,1983-01-01,2022-07-01,,\n",
+    )
+    write_file("claims.csv", "policy,date\n")
+    write_file("rates.csv", rates)
+    expect run_command("{study_of_2023} --expected rates.csv")
+      == refused(1, "rates.csv:5: age 90, policy year 1 is on an earlier line too")
+  })
+}
+
+test "a study with no exposure needs no rates, but its table has to be there" with scenarios {
+  with_sample(() => {
+    command = "policies.csv claims.csv --from 2000-01-01 --to 2000-01-01 --expected rates.csv"
+    expect run_command(command) == refused(2, `"rates.csv": no such file or folder`)
+    write_file("rates.csv", "age,rate\n")
+    expect run_command(command).stdout.contains("  0  0.0000       0     -    0.0000    -\n")
+  })
+}

@@ -5,6 +5,7 @@ import unicode
 import ./calendar { Day }
 import ./groups
 import ./policies { Policy }
+import ./rates { RateDays }
 import ./slices { Slice, Study }
 import ./totals { Dimension, Tally, Totals }
 
@@ -15,18 +16,23 @@ type Rate = Decimal(6)
 // rounded.
 const quarter_days_in_year = 1461
 
+// A year at a rate of 1, which expects one claim.
+const rate_days_in_claim = 36_525_000_000
+
 pub fn of_totals(study: Study, dimensions: [Dimension], totals: Totals) -> Text {
-  var rows: List<List<Text>> = [
-    dimensions.map(dimension => "{dimension.name}") + ["days", "years", "claims", "rate"],
-  ]
+  var headings =
+    dimensions.map(dimension => "{dimension.name}") + ["days", "years", "claims", "rate"]
+  if study.rate_table is not none { headings.append(["expected", "a/e"]) }
+  var rows: List<List<Text>> = [headings]
   for key in totals.rows.keys().sorted() {
-    rows.push(key.map(value => "{value}") + figures(totals.rows[key]))
+    tally = totals.rows[key]
+    rows.push(key.map(value => "{value}") + figures(tally) + comparison(study, tally))
   }
 
   all = totals.grand_total()
   var labels: List<Text> = List.filled(dimensions.size, "")
   labels[0] = "total"
-  rows.push(labels + figures(all))
+  rows.push(labels + figures(all) + comparison(study, all))
 
   """
     {declaration(study)}
@@ -142,6 +148,29 @@ fn rate(tally: Tally) -> Rate? {
   if tally.days == 0 { return none }
   Rate.from_ratio(tally.claims * quarter_days_in_year, 4 * tally.days, :half_up)
     else panic("no book that fits in memory has that many claims")
+}
+
+// The columns that a table of rates adds.
+fn comparison(study: Study, tally: Tally) -> List<Text> {
+  if study.rate_table is none { return [] }
+  ratio = if actual_to_expected(tally) is some(shown) { four_places(shown) } else { "-" }
+  [four_places(expected_claims(tally.rate_days)), ratio]
+}
+
+// Returns a count of ten-thousandths.
+fn expected_claims(rate_days: RateDays) -> i128 {
+  (rate_days * 10_000).div_round(rate_days_in_claim, :half_up) else never
+}
+
+// Returns a count of ten-thousandths, or none if nothing is expected. A Decimal is too small for
+// many claims against a tiny rate.
+fn actual_to_expected(tally: Tally) -> i128? {
+  if tally.rate_days == 0 { return none }
+  (i128(tally.claims) * rate_days_in_claim * 10_000).div_round(tally.rate_days, :half_up) else never
+}
+
+fn four_places(ten_thousandths: i128) -> Text {
+  "{ten_thousandths / 10_000}.{Int(ten_thousandths % 10_000).zero_pad(4)}"
 }
 
 fn date(day: Day) -> Date { Date.from_day_number(day) }

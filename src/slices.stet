@@ -4,8 +4,14 @@ part proofs/slices
 import ./calendar { Day, Period }
 import ./groups { Conventions, Group, Origins }
 import ./policies { Policy }
+import ./rates { RateTable }
 
-pub data Study { window: Period, conventions: Conventions, claims_are_deaths: Bool = false }
+pub data Study {
+  window: Period,
+  conventions: Conventions,
+  claims_are_deaths: Bool = false,
+  rate_table: RateTable? = none,
+}
 
 // A run of covered days that are all in one group.
 pub data Slice { period: Period, group: Group }

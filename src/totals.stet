@@ -2,7 +2,8 @@
 import ./calendar { Day }
 import ./groups { Group }
 import ./policies { Policy }
-import ./slices { Study }
+import ./rates { MissingRate, RateDays }
+import ./slices { Slice, Study }
 
 // Something that the rows can be split by.
 pub type Dimension = age | policy_year | calendar_year
@@ -10,12 +11,13 @@ pub type Dimension = age | policy_year | calendar_year
 // Identifies a row, by its value for each of the chosen dimensions.
 pub type RowKey = List<Int>
 
-pub data Tally { days: Size = 0, claims: Size = 0 }
+pub data Tally { days: Size = 0, claims: Size = 0, rate_days: RateDays = 0 }
 
 pub data Totals {
   rows: Map<RowKey, Tally> = Map(),
   claims_outside_study: Int = 0,
   claims_not_covered: Int = 0,
+  lowest_missing: MissingRate? = none,  // add_up fails with this, once it has seen every policy.
 }
 
 fn row_key(group: Group, dimensions: [Dimension]) -> RowKey {
@@ -37,19 +39,26 @@ fn row_key(group: Group, dimensions: [Dimension]) -> RowKey {
 }
 
 pub fn add_up(study: Study, policies: [Policy], dimensions: [Dimension]) -> Totals {
-  claim is_tally_of(result, study, policies, dimensions)
-  claim result.claims_outside_study == policies.sum(policy => claims_outside(study, policy))
-  claim result.claims_not_covered == policies.sum(policy => claims_without_cover(study, policy))
+  // A missing rate is never taken as zero, and nothing else stops a study.
+  claim succeeds == every policy in policies { has_every_rate(study, policy) }
+
+  claim if succeeds {
+    is_tally_of(result, study, policies, dimensions)
+      and result.claims_outside_study == policies.sum(policy => claims_outside(study, policy))
+      and result.claims_not_covered == policies.sum(policy => claims_without_cover(study, policy))
+  }
 
   // The total line has every day at risk and every claim on one, however the rows are split.
-  claim if result.grand_total() returns total {
+  claim if succeeds and result.grand_total() returns total {
     total.days == policies.sum(policy => days_at_risk(study, policy))
       and total.claims == policies.sum(policy => claims_at_risk(study, policy))
   }
 
   // No rate divides by zero, and no claim goes missing.
-  claim result.has_exposure_in_every_row()
-  claim result.claims_seen() == policies.sum(policy => policy.claims.size)
+  claim if succeeds { result.has_exposure_in_every_row() }
+  claim if succeeds {
+    result.claims_seen() == policies.sum(policy => policy.claims.size)
+  }
 
   var totals = Totals {}
   for at, policy in policies {
@@ -66,12 +75,17 @@ pub fn add_up(study: Study, policies: [Policy], dimensions: [Dimension]) -> Tota
     totals.add_claims(study, policy, dimensions)
   }
 
+  if totals.lowest_missing is some(missing) { fail missing }
   totals
 }
 
 pub fn Totals.grand_total(self) -> Tally {
   rows = @rows.values()
-  Tally { days: rows.sum(row => row.days), claims: rows.sum(row => row.claims) }
+  Tally {
+    days: rows.sum(row => row.days),
+    claims: rows.sum(row => row.claims),
+    rate_days: rows.sum(row => row.rate_days),
+  }
 }
 
 fn Totals.add_exposure(edit self, study: Study, policy: Policy, dimensions: [Dimension]) {
@@ -101,7 +115,15 @@ fn Totals.add_exposure(edit self, study: Study, policy: Policy, dimensions: [Dim
     invariant @days_in_all_rows()
       == (old self).days_in_all_rows() + pieces[..at].sum(done => done.period.days())
 
-    @rows.get_or_insert(row_key(slice.group, dimensions), Tally {}).days += slice.period.days()
+    Slice { period, group } = slice
+    edit row = @rows.get_or_insert(row_key(group, dimensions), Tally {})
+    row.days += period.days()
+    if study.rate_table is some(rate_table) {
+      match rate_table.rate_days(group, period.days()) {
+        some(rate_days) => row.rate_days += rate_days
+        none => @lowest_missing = lower(@lowest_missing, group)
+      }
+    }
   }
 
   prove every key: RowKey {
@@ -109,6 +131,11 @@ fn Totals.add_exposure(edit self, study: Study, policy: Policy, dimensions: [Dim
   } by {
     slices.slices_add_up(study, policy, pieces, group => row_key(group, dimensions) == key)
   }
+}
+
+fn lower(so_far: MissingRate?, group: Group) -> MissingRate {
+  missing = MissingRate { age: group.age, policy_year: group.policy_year }
+  if so_far is some(lowest) and lowest < missing { lowest } else { missing }
 }
 
 fn Totals.add_claims(edit self, study: Study, policy: Policy, dimensions: [Dimension]) {
@@ -218,4 +245,12 @@ spec fn claims_outside(study: Study, policy: Policy) -> Int {
 
 spec fn claims_without_cover(study: Study, policy: Policy) -> Int {
   policy.claims.count(day => study.window.has(day) and not policy.covers(day))
+}
+
+spec fn has_every_rate(study: Study, policy: Policy) -> Bool {
+  every day: Day {
+    if study.rate_table is some(rate_table) and study.is_at_risk(policy, day) {
+      rate_table.rate_for(groups.group_on(policy.origins, day, study.conventions)) is not none
+    }
+  }
 }
