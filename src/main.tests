@@ -412,3 +412,62 @@ test "a study with no exposure needs no rates, but its table has to be there" wi
     expect run_command(command).stdout.contains("  0  0.0000       0     -    0.0000    -\n")
   })
 }
+
+test "a trace shows what each slice expects, and the history as it's listed" with scenarios {
+  policies = """
+    policy,birth,start,lapse,reinstatement
+    L,1944-02-29,2022-09-01,2023-04-01;2024-05-01,2023-07-01
+    Z,1990-01-01,2020-01-01,,
+    """
+
+  rates = """
+    age,policy_year,rate
+    78,1,0.02
+    79,1,0.025
+    79,,0.05
+    80,,0.06
+    """
+
+  expected = """
+    Study from 2023-01-01 to 2024-12-31, by age last birthday.
+    In a common year, 29 February falls on 1 March.
+    Each claim is a death, which ends the cover.
+
+    Policy L: born 1944-02-29, started 2022-09-01
+    Lapsed 2023-04-01, reinstated 2023-07-01
+    Lapsed 2024-05-01
+
+          from          to  age  policy_year  calendar_year  days  expected
+    2023-01-01  2023-02-28   78            1           2023    59    0.0032
+    2023-03-01  2023-03-31   79            1           2023    31    0.0021
+    2023-07-01  2023-08-31   79            1           2023    62    0.0042
+    2023-09-01  2023-12-31   79            2           2023   122    0.0167
+    2024-01-01  2024-02-28   79            2           2024    59    0.0081
+    2024-02-29  2024-02-29   80            2           2024     1    0.0002
+         total                                                334    0.0345
+
+    Claim on 2024-02-29: counted at age 80, policy year 2
+
+    """
+
+  scenarios.run(main, autostart: false, () => {
+    write_file("policies.csv", policies)
+    write_file("claims.csv", "policy,date\nL,2024-02-29\n")
+    write_file("rates.csv", rates)
+    expect run_command("{sample_study} --leap-day mar1 --deaths --expected rates.csv --trace L")
+      == CommandResult { stdout: expected }
+  })
+}
+
+test "a trace needs every rate for its own policy, and checks the whole table" with scenarios {
+  with_sample(() => {
+    command = "{sample_study} --trace P2 --expected rates.csv"
+    write_file("rates.csv", "age,policy_year,rate\n42,,0.1\n43,2,0.1\n")
+    expect run_command(command) == refused(1, "rates.csv: no rate for age 43, policy year 3")
+    write_file("rates.csv", "age,rate\n42,0.1\n43,0.1\n44,0.1\n")
+    expect run_command(command).exit_code == 0
+    write_file("rates.csv", "age,rate\n42,0.1\n43,0.1\n44,0.1\nold,0.1\n")
+    expect run_command(command)
+      == refused(1, `rates.csv:5: age needs a whole number from 0, but has "old"`)
+  })
+}

@@ -46,7 +46,7 @@ pub fn of_totals(study: Study, dimensions: [Dimension], totals: Totals) -> Text 
 
 // Shows one policy's history, its slices, and what became of each of its claims.
 pub fn of_policy(study: Study, id: Str, policy: Policy) -> Text {
-  var text = "{declaration(study)}\n\n{history(id, policy)}\n{slice_table(study.slices(policy))}"
+  var text = "{declaration(study)}\n\n{history(id, policy)}\n{slice_table(study, policy)}"
   if not policy.claims.is_empty() { text.add("\n") }
   for day in policy.claims.sorted() {
     text.add("Claim on {date(day)}: {describe_claim(study, policy, day)}\n")
@@ -67,7 +67,8 @@ fn history(id: Str, policy: Policy) -> Text {
   text
 }
 
-fn slice_table(slices: [Slice]) -> Text {
+fn slice_table(study: Study, policy: Policy) -> Text {
+  slices = study.slices(policy)
   var rows: List<List<Text>> = [["from", "to", "age", "policy_year", "calendar_year", "days"]]
   for slice in slices {
     Slice { period, group } = slice
@@ -82,6 +83,19 @@ fn slice_table(slices: [Slice]) -> Text {
   }
 
   rows.push(["total", "", "", "", "", "{slices.sum(slice => slice.period.days())}"])
+  if study.rate_table is some(rate_table) {
+    // As in a report, this fails if any day has no rate.
+    total = totals.add_up(study, [policy], []).grand_total()
+    rows[0].push("expected")
+    for at, slice in slices {
+      rate_days = rate_table.rate_days(slice.group, slice.period.days())
+        else panic("add_up has found a rate for every slice")
+      rows[at + 1].push(four_places(expected_claims(rate_days)))
+    }
+
+    rows[slices.size + 1].push(four_places(expected_claims(total.rate_days)))
+  }
+
   aligned(rows)
 }
 
