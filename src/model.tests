@@ -65,12 +65,52 @@ fn History.can_die_on(self, date: Date) -> Bool {
 
 type Basis = last | next | nearest
 type Leap = feb28 | mar1
-data Setup { one_end: Pick, other_end: Pick, basis: Basis, leap: Leap, deaths: Bool }
+
+data Setup {
+  one_end: Pick,
+  other_end: Pick,
+  basis: Basis,
+  leap: Leap,
+  deaths: Bool,
+  standard: Standard?,
+}
 
 fn Setup.from(self) -> Date { min(@one_end.date(), @other_end.date()) }
 fn Setup.to(self) -> Date { max(@one_end.date(), @other_end.date()) }
 
+// A made-up table of rates. One with gaps has no fallback for every third age.
+data Standard { seed: u16, has_gaps: Bool }
+
+// Returns the rate in this row, in hundred-millionths, if there is one. Year 0 stands for a blank.
+fn Standard.row(self, age: Int, year: Int) -> Int? {
+  is_listed = if year == 0 {
+    not @has_gaps or age % 3 != 0
+  } else {
+    year <= 12 and (age + year) % 4 == 0
+  }
+
+  if not is_listed { return none }
+  Int(@seed) * (age * 13 + year) * 7_654_321 % 10_000_000_001
+}
+
+fn write_table(standard: Standard) {
+  var text = "rate,policy_year,age\n"
+  for age in reverse 0..200 {
+    for year in 0..=12 {
+      rate = standard.row(age, year) else continue
+      policy_year: Text = if year == 0 { "" } else { "{year}" }
+      text.add("{rate / 100_000_000}.{(rate % 100_000_000).zero_pad(8)},{policy_year},{age}\n")
+    }
+  }
+
+  write_file("r", text)
+}
+
 data DayAtRisk { date: Date, age: Int, policy_year: Int }
+
+fn DayAtRisk.rate(self, standard: Standard) -> Int? {
+  standard.row(@age, @policy_year) else standard.row(@age, 0)
+}
 
 fn DayAtRisk.group(self) -> List<Int> { [@age, @policy_year, @date.year] }
 
@@ -143,6 +183,21 @@ fn rounded(a: Int, b: Int) -> Text {
   "{millionths / 1_000_000}.{(millionths % 1_000_000).zero_pad(6)}"
 }
 
+// Returns the columns that a table adds for these days. A trace has no claims, and so no a/e.
+fn comparison(setup: Setup, days: [DayAtRisk], claims: Int? = none) -> Text {
+  standard = setup.standard else return ""
+  sum = days.sum(day => day.rate(standard) else panic("check_output has looked for a missing rate"))
+  expected = to_four_places(i128(sum) * 100, 36_525 * 100_000_000)
+  actual = claims else return " {expected}"
+  if sum == 0 { return " {expected} -" }
+  " {expected} {to_four_places(i128(actual) * 36_525 * 100_000_000, i128(sum) * 100)}"
+}
+
+fn to_four_places(a: i128, b: i128) -> Text {
+  digits = "{(a * 100_000 / b + 5) / 10}".pad_start(5, '0')
+  "{digits[..digits.size - 4]}.{digits[digits.size - 4..]}"
+}
+
 fn expected_heading(setup: Setup) -> List<Text> {
   leap_day = if setup.leap == :feb28 { "28 February" } else { "1 March" }
   var lines: List<Text> = [
@@ -155,10 +210,13 @@ fn expected_heading(setup: Setup) -> List<Text> {
 }
 
 fn expected_report(histories: [History], setup: Setup, columns: [Column]) -> List<Text> {
-  var days = Map<List<Int>, Int>(), claims = List<List<Int>>(), outside = 0, not_covered = 0
+  var days = Map<List<Int>, List<DayAtRisk>>()
+  var claims = List<List<Int>>()
+  var outside = 0
+  var not_covered = 0
   for history in histories {
     at_risk = days_at_risk(history, setup)
-    for day in at_risk { days.increment(day.row(columns)) }
+    for day in at_risk { days.get_or_insert(day.row(columns), []).push(day) }
     for date in history.claim_dates(setup) {
       if at_risk.first_where(day => day.date == date) is some(day) {
         claims.push(day.row(columns))
@@ -172,13 +230,16 @@ fn expected_report(histories: [History], setup: Setup, columns: [Column]) -> Lis
 
   var lines = expected_heading(setup)
   lines.push("A year is 365.25 days, and a rate is claims per year.")
-  lines.push("{columns.map(column => column.name).join(" ")} days years claims rate")
+  added = if setup.standard is none { "" } else { " expected a/e" }
+  lines.push("{columns.map(column => column.name).join(" ")} days years claims rate{added}")
   for row in days.keys().sorted() {
     labels = row.map(value => "{value}").join(" ")
-    lines.push("{labels} {figures(days[row], claims.count(other => other == row))}")
+    actual = claims.count(other => other == row)
+    lines.push("{labels} {figures(days[row].size, actual)}{comparison(setup, days[row], actual)}")
   }
 
-  lines.push("total {figures(days.values().sum(), claims.size)}")
+  all = days.values().flat_map(in_row => in_row)
+  lines.push("total {figures(all.size, claims.size)}{comparison(setup, all, claims.size)}")
   lines.push(
     "Claims: {claims.size} counted, {not_covered} not covered, {outside} outside the study"
   )
@@ -190,7 +251,7 @@ fn expected_trace(id: Int, history: History, setup: Setup) -> List<Text> {
   claim_dates = history.claim_dates(setup).sorted()
   expected_heading(setup)
     + expected_history(id, history.dates())
-    + expected_slices(days)
+    + expected_slices(days, setup)
     + claim_dates.map(date => "Claim on {date}: {expected_verdict(date, days, setup)}")
 }
 
@@ -209,8 +270,9 @@ fn expected_verdict(date: Date, days: [DayAtRisk], setup: Setup) -> Text {
   "counted at age {day.age}, policy year {day.policy_year}"
 }
 
-fn expected_slices(days: [DayAtRisk]) -> List<Text> {
-  var lines: List<Text> = ["from to age policy_year calendar_year days"], first = 0
+fn expected_slices(days: [DayAtRisk], setup: Setup) -> List<Text> {
+  added = if setup.standard is none { "" } else { " expected" }
+  var lines: List<Text> = ["from to age policy_year calendar_year days{added}"], first = 0
   for at, day in days {
     if days.get(at + 1) is some(next)
         and next.group() == day.group()
@@ -220,11 +282,12 @@ fn expected_slices(days: [DayAtRisk]) -> List<Text> {
 
     lines.push(
       "{days[first].date} {day.date} {day.age} {day.policy_year} {day.date.year} {at + 1 - first}"
+        + comparison(setup, days[first..at + 1])
     )
     first = at + 1
   }
 
-  lines.push("total {days.size}")
+  lines.push("total {days.size}{comparison(setup, days)}")
   lines
 }
 
@@ -242,31 +305,52 @@ fn write_book(histories: [History], setup: Setup) {
   }
 
   write_file("p", policies)
+  if setup.standard is some(standard) { write_table(standard) }
 
   // The policies take turns, so that one's claims aren't all together.
   write_file("c", "policy,date\n" + claims.sorted().map(((_, line)) => line).join(""))
 }
 
-// Returns the output's lines, without their padding or the blank ones.
-fn run_study(setup: Setup, options: Str) -> List<Text> {
+// Runs a study of these histories, and compares its lines, without their padding or the blank ones.
+fn check_output(histories: [History], setup: Setup, options: Str, expected: fn() -> List<Text>) {
   conventions = "--age {setup.basis.name} --leap-day {setup.leap.name}"
   deaths = if setup.deaths { "--deaths" } else { "" }
-  result =
-    run_command("p c --from {setup.from()} --to {setup.to()} {conventions} {deaths} {options}")
+  rates = if setup.standard is none { "" } else { "--expected r" }
+  window = "--from {setup.from()} --to {setup.to()}"
+  result = run_command("p c {window} {conventions} {deaths} {rates} {options}")
+  if lowest_without_rate(histories, setup) is some((age, policy_year)) {
+    stderr = "exposure: r: no rate for age {age}, policy year {policy_year}\n"
+    expect result == scenarios.CommandResult { exit_code: 1, stderr }
+    return
+  }
+
   expect result.exit_code == 0 and result.stderr == ""
-  result.stdout.lines()
-    .filter(line => not line.is_empty())
-    .map(line => line.words().list().join(" "))
+  lines = result.stdout.lines().filter(line => not line.is_empty())
+  expect lines.map(line => line.words().list().join(" ")) == expected()
+}
+
+fn lowest_without_rate(histories: [History], setup: Setup) -> (Int, Int)? {
+  standard = try setup.standard
+  histories
+    .flat_map(history => days_at_risk(history, setup))
+    .filter(day => day.rate(standard) is none)
+    .map(day => (day.age, day.policy_year))
+    .min()
 }
 
 fn check_report(histories: [History], setup: Setup, asked: [Column]) {
   options = asked.map(column => column.option).join(" ")
-  expect run_study(setup, options) == expected_report(histories, setup, shown_columns(asked))
+  check_output(
+    histories,
+    setup,
+    options,
+    () => expected_report(histories, setup, shown_columns(asked)),
+  )
 }
 
 fn check_traces(histories: [History], setup: Setup) {
   for id, history in histories {
-    expect run_study(setup, "--trace {id}") == expected_trace(id, history, setup)
+    check_output([history], setup, "--trace {id}", () => expected_trace(id, history, setup))
   }
 }
 
@@ -357,13 +441,30 @@ fn centenarian() -> History {
   }
 }
 
-fn from_2097_to_2100(basis: Basis, leap: Leap, deaths: Bool = false) -> Setup {
+fn from_2097_to_2100(
+  basis: Basis,
+  leap: Leap,
+  deaths: Bool = false,
+  standard: Standard? = none,
+) -> Setup {
   one_end = Pick { year: 2097, day_of_year: :jan1 }
-  Setup { one_end, other_end: Pick { year: 2100, day_of_year: :dec31 }, basis, leap, deaths }
+  Setup {
+    one_end,
+    other_end: Pick { year: 2100, day_of_year: :dec31 },
+    basis,
+    leap,
+    deaths,
+    standard,
+  }
+}
+
+fn with_and_without_table() -> Standard? {
+  if each(false, true) { Standard { seed: 1, has_gaps: false } } else { none }
 }
 
 test "a centenarian matches the model under every convention" with scenarios {
-  setup = from_2097_to_2100(each(Basis.all), each(Leap.all), each(false, true))
+  setup =
+    from_2097_to_2100(each(Basis.all), each(Leap.all), each(false, true), with_and_without_table())
   scenarios.run(main.main, autostart: false, () => {
     write_book([centenarian()], setup)
     check_report([centenarian()], setup, Column.all)
@@ -374,7 +475,7 @@ test "a centenarian matches the model under every convention" with scenarios {
 test "every choice and order of columns matches the model" with scenarios {
   var asked = List<Column>()
   for _ in 0..each(0..=3) { asked.push(each(Column.all)) }
-  setup = from_2097_to_2100(:last, :feb28)
+  setup = from_2097_to_2100(:last, :feb28, standard: with_and_without_table())
   scenarios.run(main.main, autostart: false, () => {
     write_book([centenarian()], setup)
     check_report([centenarian()], setup, asked)
