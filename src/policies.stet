@@ -47,6 +47,19 @@ pub fn Policy.covers(self, day: Day) -> Bool {
   @spans(day) and not @lapses.any(lapse => lapse.includes(day) and not @is_record_of_death(lapse))
 }
 
+// A death changes nothing before its day, and leaves no cover after it. Its own day is covered
+// unless the policy is still lapsed from an earlier date.
+claim every policy: Policy, day: Day {
+  policy.covers(day) == match policy.death {
+    some(died) if day > died => false
+    some(died) if day == died => policy.origins.start.day_number() <= day
+      and every lapse in policy.lapses {
+        if lapse.date < day { lapse.reinstated is some(back) and back <= day }
+      }
+    else => Policy { ..policy, death: none }.covers(day)
+  }
+}
+
 // Gives the same answer as `covers`, without going through the whole history.
 pub fn Policy.covers_by_search(self, day: Day) -> Bool {
   claim result == @covers(day)

@@ -47,6 +47,11 @@ pub fn Study.slices(self, policy: Policy) -> List<Slice> {
 
   claim is_in_order_with_no_needless_cut(result)
 
+  // Nobody is exposed after dying.
+  claim if policy.death is some(died) {
+    every slice in result { slice.period.last <= died }
+  }
+
   // A trace never contradicts itself: a claim is counted just when a slice has its date, and then
   // under that slice's group.
   claim every day: Day {
