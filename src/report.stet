@@ -173,12 +173,23 @@ fn comparison(study: Study, tally: Tally) -> List<Text> {
 
 // Returns a count of ten-thousandths.
 fn expected_claims(rate_days: RateDays) -> i128 {
+  // It's within half of its last digit of rate_days / 10^8 / 365.25, and an exact half goes up.
+  claim -3_652_500 < (result * 3_652_500 - rate_days) * 2 <= 3_652_500
+
   (rate_days * 10_000).div_round(rate_days_in_claim, :half_up) else never
 }
 
 // Returns a count of ten-thousandths, or none if nothing is expected. A Decimal is too small for
 // many claims against a tiny rate.
 fn actual_to_expected(tally: Tally) -> i128? {
+  // It's within half of its last digit of claims / expected, and an exact half goes up.
+  claim match result {
+    some(shown) => -tally.rate_days
+      < (shown * tally.rate_days - tally.claims * 365_250_000_000_000) * 2
+      <= tally.rate_days
+    none => tally.rate_days == 0
+  }
+
   if tally.rate_days == 0 { return none }
   (i128(tally.claims) * rate_days_in_claim * 10_000).div_round(tally.rate_days, :half_up) else never
 }

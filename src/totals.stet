@@ -41,6 +41,10 @@ fn row_key(group: Group, dimensions: [Dimension]) -> RowKey {
 pub fn add_up(study: Study, policies: [Policy], dimensions: [Dimension]) -> Totals {
   // A missing rate is never taken as zero, and nothing else stops a study.
   claim succeeds == every policy in policies { has_every_rate(study, policy) }
+  claim if fails MissingRate(named) {
+    (any policy in policies { misses(study, policy, named) })
+      and every policy in policies { misses_none_below(study, policy, named) }
+  }
 
   claim if succeeds {
     is_tally_of(result, study, policies, dimensions)
@@ -48,10 +52,11 @@ pub fn add_up(study: Study, policies: [Policy], dimensions: [Dimension]) -> Tota
       and result.claims_not_covered == policies.sum(policy => claims_without_cover(study, policy))
   }
 
-  // The total line has every day at risk and every claim on one, however the rows are split.
+  // The total line has every day at risk, with its rate and its claims, however the rows are split.
   claim if succeeds and result.grand_total() returns total {
     total.days == policies.sum(policy => days_at_risk(study, policy))
       and total.claims == policies.sum(policy => claims_at_risk(study, policy))
+      and total.rate_days == policies.sum(policy => rate_days_at_risk(study, policy))
   }
 
   // No rate divides by zero, and no claim goes missing.
@@ -69,6 +74,13 @@ pub fn add_up(study: Study, policies: [Policy], dimensions: [Dimension]) -> Tota
       == policies[..at].sum(done => claims_without_cover(study, done))
     invariant totals.days_in_all_rows() == policies[..at].sum(done => days_at_risk(study, done))
     invariant totals.claims_in_all_rows() == policies[..at].sum(done => claims_at_risk(study, done))
+    invariant totals.rate_days_in_all_rows()
+      == policies[..at].sum(done => rate_days_at_risk(study, done))
+    invariant every done in policies[..at] { misses_none_below(study, done, totals.lowest_missing) }
+    invariant if totals.lowest_missing is some(lowest) {
+      any done in policies[..at] { misses(study, done, lowest) }
+    }
+
     invariant totals.claims_seen() == policies[..at].sum(done => done.claims.size)
 
     totals.add_exposure(study, policy, dimensions)
@@ -97,6 +109,21 @@ fn Totals.add_exposure(edit self, study: Study, policy: Policy, dimensions: [Dim
   claim every key: RowKey { @row(key).claims == (old self).row(key).claims }
   claim @has_exposure_in_every_row() and @claims_seen() == (old self).claims_seen()
   claim @days_in_all_rows() == (old self).days_in_all_rows() + days_at_risk(study, policy)
+  claim every key: RowKey {
+    @row(key).rate_days
+      == (old self).row(key).rate_days + rate_days_in_row(study, policy, dimensions, key)
+  }
+
+  claim @rate_days_in_all_rows()
+    == (old self).rate_days_in_all_rows() + rate_days_at_risk(study, policy)
+  claim if old @lowest_missing is some(before) {
+    @lowest_missing is some(lowest) and lowest <= before
+  }
+
+  claim misses_none_below(study, policy, @lowest_missing)
+  claim if @lowest_missing is some(lowest) {
+    old @lowest_missing == lowest or misses(study, policy, lowest)
+  }
 
   pieces = study.slices(policy)
   for at, slice in pieces {
@@ -114,8 +141,35 @@ fn Totals.add_exposure(edit self, study: Study, policy: Policy, dimensions: [Dim
     invariant @has_exposure_in_every_row() and @claims_seen() == (old self).claims_seen()
     invariant @days_in_all_rows()
       == (old self).days_in_all_rows() + pieces[..at].sum(done => done.period.days())
+    invariant every key: RowKey {
+      @row(key).rate_days
+        == (old self).row(key).rate_days
+          + slices.weigh(pieces[..at], group => if row_key(group, dimensions) == key {
+            rate_in(study, group)
+          } else {
+            0
+          })
+    }
+
+    invariant @rate_days_in_all_rows()
+      == (old self).rate_days_in_all_rows()
+        + slices.weigh(pieces[..at], group => rate_in(study, group))
+    invariant if old @lowest_missing is some(before) {
+      @lowest_missing is some(lowest) and lowest <= before
+    }
+
+    invariant every done in pieces[..at] {
+      if lacks_rate(study, done.group) { is_not_below(done.group, @lowest_missing) }
+    }
+
+    invariant if @lowest_missing is some(lowest) {
+      old @lowest_missing == lowest or misses(study, policy, lowest)
+    }
 
     Slice { period, group } = slice
+    prove slices.times_counted(pieces, period.first) > 0
+    prove study.is_at_risk(policy, period.first)
+      and groups.group_on(policy.origins, period.first, study.conventions) == group
     edit row = @rows.get_or_insert(row_key(group, dimensions), Tally {})
     row.days += period.days()
     if study.rate_table is some(rate_table) {
@@ -130,6 +184,18 @@ fn Totals.add_exposure(edit self, study: Study, policy: Policy, dimensions: [Dim
     @row(key).days == (old self).row(key).days + days_in_row(study, policy, dimensions, key)
   } by {
     slices.slices_add_up(study, policy, pieces, group => row_key(group, dimensions) == key)
+  }
+
+  proof slices.weights_add_up(study, policy, pieces, group => rate_in(study, group))
+  prove every key: RowKey {
+    @row(key).rate_days
+      == (old self).row(key).rate_days + rate_days_in_row(study, policy, dimensions, key)
+  } by {
+    slices.weights_add_up(study, policy, pieces, group => if row_key(group, dimensions) == key {
+      rate_in(study, group)
+    } else {
+      0
+    })
   }
 }
 
@@ -149,6 +215,8 @@ fn Totals.add_claims(edit self, study: Study, policy: Policy, dimensions: [Dimen
   }
 
   claim every key: RowKey { @row(key).days == (old self).row(key).days }
+  claim every key: RowKey { @row(key).rate_days == (old self).row(key).rate_days }
+  claim @rate_days_in_all_rows() == (old self).rate_days_in_all_rows()
   claim @has_exposure_in_every_row()
   claim @claims_seen() == (old self).claims_seen() + policy.claims.size
   claim @days_in_all_rows() == (old self).days_in_all_rows()
@@ -164,6 +232,8 @@ fn Totals.add_claims(edit self, study: Study, policy: Policy, dimensions: [Dimen
     }
 
     invariant every key: RowKey { @row(key).days == (old self).row(key).days }
+    invariant every key: RowKey { @row(key).rate_days == (old self).row(key).rate_days }
+    invariant @rate_days_in_all_rows() == (old self).rate_days_in_all_rows()
     invariant @has_exposure_in_every_row() and @claims_seen() == (old self).claims_seen() + at
     invariant @claims_in_all_rows()
       == (old self).claims_in_all_rows()
@@ -195,6 +265,8 @@ spec fn is_tally_of(
     totals.row(key).days == policies.sum(policy => days_in_row(study, policy, dimensions, key))
       and totals.row(key).claims
         == policies.sum(policy => claims_in_row(study, policy, dimensions, key))
+      and totals.row(key).rate_days
+        == policies.sum(policy => rate_days_in_row(study, policy, dimensions, key))
   }
 }
 
@@ -204,6 +276,7 @@ spec fn Totals.has_exposure_in_every_row(self) -> Bool {
 
 spec fn Totals.days_in_all_rows(self) -> Int { @rows.values().sum(row => row.days) }
 spec fn Totals.claims_in_all_rows(self) -> Int { @rows.values().sum(row => row.claims) }
+spec fn Totals.rate_days_in_all_rows(self) -> Int { @rows.values().sum(row => row.rate_days) }
 
 spec fn Totals.claims_seen(self) -> Int {
   @claims_in_all_rows() + @claims_outside_study + @claims_not_covered
@@ -247,10 +320,64 @@ spec fn claims_without_cover(study: Study, policy: Policy) -> Int {
   policy.claims.count(day => study.window.has(day) and not policy.covers(day))
 }
 
+// The rate in hundred-millionths. A study with no table expects nothing, and one whose table lacks
+// a rate has no totals.
+spec fn rate_in(study: Study, group: Group) -> Int {
+  if study.rate_table?.rate_for(group) is some(rate) { rate.units } else { 0 }
+}
+
+spec fn rate_days_in_row(
+  study: Study,
+  policy: Policy,
+  dimensions: [Dimension],
+  key: RowKey,
+) -> Int {
+  slices.days_of(study.window).sum(day => if is_in_row(study, policy, day, dimensions, key) {
+    rate_in(study, groups.group_on(policy.origins, day, study.conventions))
+  } else {
+    0
+  })
+}
+
+spec fn rate_days_at_risk(study: Study, policy: Policy) -> Int {
+  slices.days_of(study.window).sum(day => if study.is_at_risk(policy, day) {
+    rate_in(study, groups.group_on(policy.origins, day, study.conventions))
+  } else {
+    0
+  })
+}
+
+spec fn lacks_rate(study: Study, group: Group) -> Bool {
+  study.rate_table is some(rate_table) and rate_table.rate_for(group) is none
+}
+
 spec fn has_every_rate(study: Study, policy: Policy) -> Bool {
   every day: Day {
-    if study.rate_table is some(rate_table) and study.is_at_risk(policy, day) {
-      rate_table.rate_for(groups.group_on(policy.origins, day, study.conventions)) is not none
+    if study.is_at_risk(policy, day) {
+      not lacks_rate(study, groups.group_on(policy.origins, day, study.conventions))
     }
   }
+}
+
+// The policy has a day at risk at this age and policy year, and the table has no rate for it.
+spec fn misses(study: Study, policy: Policy, missing: MissingRate) -> Bool {
+  any day: Day {
+    group = groups.group_on(policy.origins, day, study.conventions)
+    study.is_at_risk(policy, day)
+      and lacks_rate(study, group)
+      and group.age == missing.age
+      and group.policy_year == missing.policy_year
+  }
+}
+
+spec fn misses_none_below(study: Study, policy: Policy, lowest: MissingRate?) -> Bool {
+  every day: Day {
+    group = groups.group_on(policy.origins, day, study.conventions)
+    if study.is_at_risk(policy, day) and lacks_rate(study, group) { is_not_below(group, lowest) }
+  }
+}
+
+spec fn is_not_below(group: Group, lowest: MissingRate?) -> Bool {
+  lowest is some(bound)
+    and (group.age > bound.age or group.age == bound.age and group.policy_year >= bound.policy_year)
 }
