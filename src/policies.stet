@@ -94,6 +94,7 @@ pub fn Policy.cover_within(self, window: Period) -> List<Period> {
         or earlier.reinstated is some(back) and (back <= first or back == earlier.date)
     }
 
+    // There's a gap between the periods so far, and before the next.
     invariant every i in 1..cover.size { cover[i - 1].last + 1 < cover[i].first }
     invariant if cover.last() is some(latest) { latest.last + 1 < first }
 

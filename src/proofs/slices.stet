@@ -45,13 +45,6 @@ pub proof fn weights_add_up(
     0
   })
 
-  prove every slice in slices {
-    study.window.has(slice.period.first) and study.window.has(slice.period.last)
-  } by {
-    prove times_counted(slices, slice.period.first) > 0
-    prove times_counted(slices, slice.period.last) > 0
-  }
-
   weigh_day_by_day(slices, study.window, weight)
   prove every day in study.window.first..=study.window.last {
     weight_on(slices, day, weight)
@@ -92,6 +85,7 @@ proof fn weigh_day_by_day(slices: [Slice], window: Period, weight: fn(Group) -> 
   }
 }
 
+// The last slice adds its weight once for each of its days in the range.
 proof fn weigh_last_slice(slices: [Slice], weight: fn(Group) -> Int, from: Int, to: Int) {
   require not slices.is_empty()
 
