@@ -1,7 +1,8 @@
 # Policy Exposure by Age
 
 `exposure` slices insurance policies at birthdays, anniversaries and year ends, and prints the exact
-time at risk and the claim rate for each age and policy year.
+time at risk and the claim rate for each age and policy year. It can also study deaths, and compare
+the claims with what a standard table expects.
 
 ## Running it
 Build it with `stet build -o tmp/exposure`, and then try the made-up book in sample/:
@@ -33,14 +34,48 @@ To see one policy's slices, and what became of each of its claims:
 | `--age last`, `next` or `nearest` | Which birthday gives the age. The default is `last`. |
 | `--leap-day feb28` or `mar1` | Where 29 February falls in a common year. The default is `feb28`. |
 | `--by age`, `policy-year` or `calendar-year` | What to split the rows by. Repeat it for more columns. The default is age and policy year. |
+| `--deaths` | Treat each claim as the customer's death, which ends the cover. |
+| `--expected TABLE` | Add the claims that this table of rates expects, and the ratio of actual to expected. |
 | `--trace ID` | Print that policy's slices in place of the totals. |
 
-It exits with 1 for bad data, with 2 for a wrong option or a file that it can't read, and with 3 if
-the report or trace couldn't be written. As usual, a closed pipe gives 141. A million policies over
-ten years take about 2 seconds and 250 MB.
+It exits with 1 for bad data or a missing rate, with 2 for a wrong option or a file that it can't
+read, and with 3 if the report or trace couldn't be written. As usual, a closed pipe gives 141. A
+million policies over ten years take 2 to 4 seconds and about 250 MB, with any of the options.
+
+## Deaths, actual against expected
+`--deaths` and `--expected` work alone or together, in reports and traces.
+
+    tmp/exposure sample/policies.csv sample/deaths.csv --from 2023-01-01 --to 2024-12-31 --by age \
+      --deaths --expected sample/rates.csv
+
+```text
+Study from 2023-01-01 to 2024-12-31, by age last birthday.
+In a common year, 29 February falls on 28 February.
+Each claim is a death, which ends the cover.
+A year is 365.25 days, and a rate is claims per year.
+
+  age  days   years  claims      rate  expected       a/e
+   41   302  0.8268       0  0.000000    0.0007    0.0000
+   42   287  0.7858       1  1.272648    0.0012  823.0059
+   43   641  1.7550       0  0.000000    0.0033    0.0000
+   44   281  0.7693       1  1.299822    0.0016  618.9629
+total  1511  4.1369       2  0.483455    0.0069  289.4674
+
+Claims: 2 counted, 0 not covered, 0 outside the study
+```
+
+The day of death is the last day of cover. A lapse on that day, like P3's, only records the death,
+so the death counts. Each covered day expects its rate divided by 365.25, and `a/e` is the claims
+divided by the sum of those.
+
+**A table of yearly probabilities needs converting to rates first.** Most mortality tables give q,
+the probability of dying within the year, and this command takes claims per year of exposure. If the
+risk is constant through the year, the rate is −ln(1 − q), so a q of 0.3 is a rate of 0.35667494.
+The command can't tell them apart, and an unconverted table expects too few deaths, most of all at
+old ages. The table's ages also have to be on the same basis as `--age`.
 
 ## The files
-Both are CSV in UTF-8, with a header, and dates are YYYY-MM-DD. Other columns are ignored.
+All are CSV in UTF-8, with a header, and dates are YYYY-MM-DD. Other columns are ignored.
 
 ```text
 policy,birth,start,lapse,reinstatement
@@ -52,18 +87,34 @@ A policy is covered from its start. A lapse is the first day without cover, and 
 the first day back. If there are several, list them in order, with semicolons between. The first
 policy year is 1.
 
-The file of claims has the columns `policy` and `date`. **A claim doesn't end the cover, and one on
-the day of a lapse isn't covered.** So for a study of deaths, lapse each policy on the day after the
-death. NOTES.md has the other conventions.
+The file of claims has the columns `policy` and `date`. **Without `--deaths`, a claim doesn't end
+the cover, and one on the day of a lapse isn't covered.**
+
+A table of rates has the columns `age`, `rate` and, optionally, `policy_year`:
+
+```text
+age,policy_year,rate
+41,1,0.0009
+41,,0.0015
+```
+
+A day takes the rate for its age and policy year, or else its age's row with no policy year. If it
+has neither, the study is refused. A rate is from 0 to 100, with up to eight places.
+
+NOTES.md has the other conventions.
 
 ## How it's checked
 Proved, for every history, study window, convention and choice of `--by`:
 - **Dates.** The dates that are read from a policy's cells are the ones written there. They're
   accepted exactly when the birth, the start, and then lapses and reinstatements in turn are in order.
-- **Cover.** A policy covers a day exactly when, by that day, it has started and those dates have as
-  many reinstatements as lapses.
+- **Cover.** A policy with no death covers a day exactly when, by that day, it has started and those
+  dates have as many reinstatements as lapses.
+- **Cover with a death.** The days before it are covered as they would have been, and no later day is
+  covered or in a slice. Its own day is covered unless the policy is still lapsed from an earlier date.
 - **A claim's policy.** Given an id and a date, the claim goes to the policy with that id and to no
-  other. It's refused exactly when there's no such policy or the date is before the birth.
+  other. It's refused exactly when there's no such policy or the date is before the birth, or, in a
+  study of deaths, when the policy already has a death or the date is before its start or one of its
+  reinstatements. There each claim is its policy's death, and in any other study none is.
 - **Slices.** Each covered day inside the study is in exactly one of a policy's slices, and no other
   day is in any. So the slices add up to exactly those days. They're in order of date, and are cut
   only at a gap in cover or a change of group.
@@ -72,27 +123,32 @@ Proved, for every history, study window, convention and choice of `--by`:
   convention.
 - **Rows.** Each row's days and claims are what you'd get by going through the covered days and
   claims one at a time, and putting each in the group that applied on its date. Every row has
-  exposure.
-- **The total.** It has every covered day inside the study, and every claim on such a day, once.
+  exposure. Its expected claims have each of those days' own rate, once.
+- **The total.** It has every covered day inside the study, that day's rate, and every claim on such
+  a day, once.
+- **Missing rates.** Adding up a study fails exactly when its table has no rate for a covered day
+  inside it. The failure has the lowest such age, and then that age's lowest such policy year.
 - **Other claims.** One is "outside the study" if its date is, and otherwise "not covered". The
   report's two counts are each exact.
 - **A claim in a trace.** Its verdict is worded by those same rules. It's counted exactly when one of
   the slices has its date, and then at that slice's age and policy year.
-- **Rounding.** Years and rates are the exact figures, rounded to the nearest last digit, with halves
-  going up.
+- **Rounding.** Years, rates, expected claims and a/e are the exact figures, rounded to the nearest
+  last digit, with halves going up. There's no a/e exactly when nothing is expected.
 
-Where the proofs stop: they begin at a policy's cells, each claim's id and date, and the study's
-settings, and end at the figures, slices and verdicts. They're about runs that finish, so they don't
-rule out a crash, as when memory runs out.
+Where the proofs stop: they begin at a policy's cells, each claim's id and date, the study's
+settings and the rate that the table gives each group. They end at the figures, slices and verdicts.
+They're about runs that finish, so they don't rule out a crash, as when memory runs out.
 
 Only tested:
 - Before that: reading the options, splitting the CSV, finding and trimming each cell, that a
   well-written date is never refused, that every row becomes one policy under its id or one claim on
-  its date, and each refusal's file, line and exit code.
-- After it: sorting and laying out the figures as text, and a trace's total and its one line for
-  each claim.
+  its date, and each refusal's file, line and exit code. So are reading and checking a table of
+  rates, and choosing its row for an age and policy year.
+- After it: sorting and laying out the figures as text, and a trace's totals, its expected claims
+  for each slice and its one line for each claim.
 
 The tests compare every line of the report and of a trace with a day-by-day model, for every choice
-and order of `--by`, under all the conventions, and at ages past 100. They also check the total and
-the claim counts of a million policies against a separate calculation, and that a
-policy with very many lapses and claims finishes in time.
+and order of `--by`, under all the conventions, with and without deaths and a table, and at ages past
+100. They also check the total and the claim counts of a million policies against a separate
+calculation, with both of those options and with neither, and that a policy with very many lapses and
+claims finishes in time.

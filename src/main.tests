@@ -3,6 +3,8 @@ import server/scenarios { CommandResult, run_command, start_command, write_file 
 
 const sample_policies: [u8] = embed "../sample/policies.csv"
 const sample_claims: [u8] = embed "../sample/claims.csv"
+const sample_deaths: [u8] = embed "../sample/deaths.csv"
+const sample_rates: [u8] = embed "../sample/rates.csv"
 const sample_study = "policies.csv claims.csv --from 2023-01-01 --to 2024-12-31"
 const study_of_2023 = "policies.csv claims.csv --from 2023-01-01 --to 2023-12-31"
 
@@ -469,5 +471,31 @@ test "a trace needs every rate for its own policy, and checks the whole table" w
     write_file("rates.csv", "age,rate\n42,0.1\n43,0.1\n44,0.1\nold,0.1\n")
     expect run_command(command)
       == refused(1, `rates.csv:5: age needs a whole number from 0, but has "old"`)
+  })
+}
+
+test "the sample study of deaths prints what the README shows" with scenarios {
+  expected = """
+    Study from 2023-01-01 to 2024-12-31, by age last birthday.
+    In a common year, 29 February falls on 28 February.
+    Each claim is a death, which ends the cover.
+    A year is 365.25 days, and a rate is claims per year.
+
+      age  days   years  claims      rate  expected       a/e
+       41   302  0.8268       0  0.000000    0.0007    0.0000
+       42   287  0.7858       1  1.272648    0.0012  823.0059
+       43   641  1.7550       0  0.000000    0.0033    0.0000
+       44   281  0.7693       1  1.299822    0.0016  618.9629
+    total  1511  4.1369       2  0.483455    0.0069  289.4674
+
+    Claims: 2 counted, 0 not covered, 0 outside the study
+
+    """
+
+  with_sample(() => {
+    write_file("claims.csv", sample_deaths)
+    write_file("rates.csv", sample_rates)
+    expect run_command("{sample_study} --by age --deaths --expected rates.csv")
+      == CommandResult { stdout: expected }
   })
 }
