@@ -6,24 +6,24 @@ import time { Date }
 import ./book { Book }
 import ./calendar { LeapDay, Period }
 import ./groups { AgeBasis, Conventions }
+import ./input
 import ./rates { MissingRate, RateTable }
 import ./report
 import ./slices { Study }
 import ./totals { Dimension }
-import ./input
 
 // Prints exposure and claim rates for a book of insurance policies.
 data Options {
-  policies: cli.File,  // CSV with the columns policy, birth, start, lapse and reinstatement
-  claims: cli.File,  // CSV with the columns policy and date
-  from: Date,  // the study's first day, as YYYY-MM-DD
-  to: Date,  // the study's last day, which is included
-  age: AgeBasis = :last,  // which birthday gives the age
+  policies: cli.File,          // CSV with the columns policy, birth, start, lapse and reinstatement
+  claims: cli.File,            // CSV with the columns policy and date
+  from: Date,                  // the study's first day, as YYYY-MM-DD
+  to: Date,                    // the study's last day, which is included
+  age: AgeBasis = :last,       // which birthday gives the age
   leap_day: LeapDay = :feb28,  // where 29 February falls in a common year
-  by: List<Dimension>,  // what to split the rows by; without this, age and policy year
-  deaths: Bool,  // treat each claim as the customer's death, which ends the cover
-  expected: cli.File?,  // compare with this CSV, which has age, rate and optionally policy_year
-  trace: Text?,  // print this policy's slices and claims, in place of the totals
+  by: List<Dimension>,         // what to split the rows by; without this, age and policy year
+  deaths: Bool,                // treat each claim as the customer's death, which ends the cover
+  expected: cli.File?,         // CSV of the rates to expect, by age and optionally policy_year
+  trace: Text?,                // print this policy's slices and claims, in place of the totals
 }
   where from <= to, "--from is after --to",
     trace is none or by.is_empty(), "--trace shows every slice, so it doesn't take --by"
