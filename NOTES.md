@@ -1,20 +1,12 @@
 # Notes
 
 ## Open questions
-Each has the answer that the program gives today.
-
-- **Does a death end the customer's other policies?** No. The files don't say which policies share a
-  customer, so each policy is one life, and needs its own claim. The alternative is a column that
-  names the customer.
-- **Is a table's misspelled `policy_year` heading a mistake?** Not by itself. That column is
-  optional, so "Policy Year" is ignored like any other. The table is then refused if it has two rows
-  for one age, but otherwise each rate applies to every policy year. The alternative is to refuse a
-  table with any other column.
+None.
 
 ## Rules that must always hold
 1. A policy's slices add up to exactly its covered days inside the study. No day is lost, no day is
-   counted twice, and no day of a lapse is counted. With `--deaths`, a lapse on the day of death
-   only records the death, so it isn't a lapse here.
+   counted twice, and no day of a lapse is counted after its days of grace. With `--deaths`, a lapse
+   on the day of death only records the death, so it isn't a lapse here.
 2. Every day of a slice has the age, policy year and calendar year that the slice is counted under.
 3. Each covered claim inside the study is counted once, in the group that applied on its date. No
    other claim is counted.
@@ -29,13 +21,14 @@ Each has the answer that the program gives today.
 10. Each covered day in the study adds its own rate to the expected claims exactly once, so the total
     is the same however the rows are split.
 11. A missing rate is never taken as zero.
+12. A day of grace, and a claim on it, count in the group that applied on that date.
 
 ## Other rules
 ### Settled by the owner
 These were open questions. Only the first three change with `--deaths`.
 - A claim doesn't end the cover. A policy can have many claims, and only a lapse ends its cover.
-- The day of a lapse isn't covered, so a claim on it isn't counted. The start date and the day of a
-  reinstatement are covered.
+- With no days of grace, the day of a lapse isn't covered, so a claim on it isn't counted. The start
+  date and the day of a reinstatement are covered.
 - Two claims on one policy and one date are two claims, even if a row was just exported twice.
 - Age nearest birthday changes six calendar months after each birthday. The months count from the
   date of birth, so for someone born on 29 February it's always 29 August.
@@ -44,6 +37,9 @@ These were open questions. Only the first three change with `--deaths`.
 - A claim from before the birth is bad data.
 - No age is too old. A birth in 0080, mistyped for 1980, gives rows at age 1940.
 - A year of exposure is 365.25 days. The days are exact, and are always printed.
+- A death ends only its own policy. Each policy is one life, and needs its own claim.
+- A table's unknown columns are ignored, including a misspelled `policy_year`. Each rate then applies
+  to every policy year, and two rows for one age are refused.
 
 ### Every study
 - A reinstatement doesn't restart the policy years. They always count from the start date.
@@ -66,7 +62,8 @@ These were open questions. Only the first three change with `--deaths`.
 - Each claim is the customer's death. No day after it is covered, whatever lapse the row lists, so a
   death before the study leaves no exposure.
 - A lapse on the day of death leaves that day covered, even if it's also the start date or the day of
-  a reinstatement. A death while the policy is still lapsed from an earlier date is not covered.
+  a reinstatement. A death while the policy is still lapsed from an earlier date is not covered,
+  unless it's on a day of grace.
 - A second death on one policy is bad data, and so is one before the policy's start or before any of
   its reinstatements. It's refused with that claim's line, inside the study or not.
 - The heading says that each claim is a death. A trace shows the history as the file lists it.
@@ -85,3 +82,17 @@ These were open questions. Only the first three change with `--deaths`.
 - A report ends with the columns `expected` and `a/e`, and a trace with `expected`. They're shown to
   four places, with halves rounded up, and come from exact figures. `a/e` is `-` only when exactly
   nothing is expected.
+
+### With `--grace`
+- DAYS is a whole number from 0 to 365. Anything else names the option and exits with 2.
+- Each lapse gets that many days of cover, beginning on its own date, even if that's the start date,
+  the day of a reinstatement or before the study. They're ordinary covered days, for exposure, claims
+  and expected claims, so a table needs rates for them.
+- A reinstatement during the days of grace, or on the day after them, leaves no gap and doesn't cut a
+  slice. Unused days aren't carried over to the next lapse.
+- With `--deaths`, a death on a day of grace counts, and no day of grace after it does (rule 9). One
+  on the day after the grace is not covered, since only a lapse's listed date can record a death.
+- Bad data is judged by the listed dates, so a death on a day of grace is still refused if it's before
+  a reinstatement.
+- If DAYS is above 0, the heading gives it, after the lines about 29 February and deaths. A trace
+  shows the history as the file lists it.
