@@ -123,7 +123,7 @@ fn ListedDates.to_policy(self) -> Policy {
   }
 
   claim if succeeds {
-    every day: Day { result.covers(day) == @are_in_force_on(day) }
+    every day: Day { result.covers(day, grace: 0) == @are_in_force_on(day) }
   }
 
   ListedDates { birth, start, lapse_days, reinstatements } = self
@@ -139,7 +139,7 @@ fn ListedDates.to_policy(self) -> Policy {
   }
 
   policy = Policy { origins: Origins { birth, start }, lapses }
-  prove every day: Day { policy.covers(day) == @are_in_force_on(day) } by {
+  prove every day: Day { policy.covers(day, grace: 0) == @are_in_force_on(day) } by {
     counts_differ_in_a_lapse(lapse_days, reinstatements, day)
   }
 

@@ -2,7 +2,11 @@
 import ./calendar { Day, Period }
 import ./groups { Origins }
 
-// A break in cover. `date` is the first day without cover, and `reinstated` the first day back.
+// How many days of cover each lapse gets, beginning on its own date.
+pub type Grace = Int where 0 <= it <= 365
+
+// A break in cover. It begins on `date`, or after any days of grace, and `reinstated` is the first
+// day back.
 pub data Lapse { date: Day, reinstated: Day? }
 
 // The lapses are as the file lists them, even if the customer's death has ended the cover.
@@ -31,8 +35,16 @@ proof fn dates_rise(lapses: [Lapse], at: Int) {
   if at + 1 < lapses.size { dates_rise(lapses, at + 1) }
 }
 
-fn Lapse.includes(self, day: Day) -> Bool {
-  @date <= day and not (@reinstated is some(back) and back <= day)
+// Returns the first day after the days of grace. It isn't a Day, since it can be after the year
+// 9999.
+fn Lapse.takes_effect(self, grace: Grace) -> Int { @date + grace }
+
+fn Lapse.includes(self, day: Day, grace: Grace) -> Bool {
+  @takes_effect(grace) <= day and not (@reinstated is some(back) and back <= day)
+}
+
+fn Lapse.leaves_no_gap(self, grace: Grace) -> Bool {
+  @reinstated is some(back) and back <= @takes_effect(grace)
 }
 
 // Says whether the policy has started by this day, and the customer hasn't died before it.
@@ -43,38 +55,41 @@ fn Policy.spans(self, day: Day) -> Bool {
 // A lapse on the day of death only records the death, and takes no cover away.
 fn Policy.is_record_of_death(self, lapse: Lapse) -> Bool { @death == lapse.date }
 
-pub fn Policy.covers(self, day: Day) -> Bool {
-  @spans(day) and not @lapses.any(lapse => lapse.includes(day) and not @is_record_of_death(lapse))
+pub fn Policy.covers(self, day: Day, grace: Grace) -> Bool {
+  @spans(day)
+    and not @lapses.any(lapse => lapse.includes(day, grace) and not @is_record_of_death(lapse))
 }
 
 // A death changes nothing before its day, and leaves no cover after it. Its own day is covered
-// unless the policy is still lapsed from an earlier date.
-claim every policy: Policy, day: Day {
-  policy.covers(day) == match policy.death {
+// unless the policy is still lapsed from an earlier date, and has run out of grace.
+claim every policy: Policy, day: Day, grace: Grace {
+  policy.covers(day, grace) == match policy.death {
     some(died) if day > died => false
     some(died) if day == died => policy.origins.start.day_number() <= day
       and every lapse in policy.lapses {
-        if lapse.date < day { lapse.reinstated is some(back) and back <= day }
+        if lapse.date < day and day - lapse.date >= grace {
+          lapse.reinstated is some(back) and back <= day
+        }
       }
-    else => Policy { ..policy, death: none }.covers(day)
+    else => Policy { ..policy, death: none }.covers(day, grace)
   }
 }
 
 // Gives the same answer as `covers`, without going through the whole history.
-pub fn Policy.covers_by_search(self, day: Day) -> Bool {
-  claim result == @covers(day)
+pub fn Policy.covers_by_search(self, day: Day, grace: Grace) -> Bool {
+  claim result == @covers(day, grace)
 
   if not @spans(day) { return false }
 
   // Only the latest lapse to have begun can still be going on.
   begun = @lapses.partition_point(lapse => lapse.date <= day and not @is_record_of_death(lapse))
-  not (@lapses[..begun].last() is some(latest) and latest.includes(day))
+  not (@lapses[..begun].last() is some(latest) and latest.includes(day, grace))
 }
 
 // Returns the periods inside `window` that the policy covers, in order.
-pub fn Policy.cover_within(self, window: Period) -> List<Period> {
+pub fn Policy.cover_within(self, window: Period, grace: Grace) -> List<Period> {
   claim every day: Day {
-    result.count(period => period.has(day)) == Int(window.has(day) and @covers(day))
+    result.count(period => period.has(day)) == Int(window.has(day) and @covers(day, grace))
   }
 
   // There's a gap between each period and the next.
@@ -86,22 +101,22 @@ pub fn Policy.cover_within(self, window: Period) -> List<Period> {
     invariant first >= @origins.start.day_number() and first >= window.first
     invariant every day: Day {
       cover.count(period => period.has(day))
-        == Int(day < first and window.has(day) and @covers(day))
+        == Int(day < first and window.has(day) and @covers(day, grace))
     }
 
     invariant every earlier in @lapses[..at] {
       @is_record_of_death(earlier)
-        or earlier.reinstated is some(back) and (back <= first or back == earlier.date)
+        or earlier.leaves_no_gap(grace)
+        or earlier.reinstated is some(back) and back <= first
     }
 
     // There's a gap between the periods so far, and before the next.
     invariant every i in 1..cover.size { cover[i - 1].last + 1 < cover[i].first }
     invariant if cover.last() is some(latest) { latest.last + 1 < first }
 
-    // It leaves no gap.
-    if lapse.reinstated == lapse.date or @is_record_of_death(lapse) { continue }
+    if lapse.leaves_no_gap(grace) or @is_record_of_death(lapse) { continue }
     proof dates_rise(@lapses, at)
-    last = min(lapse.date - 1, end)
+    last = min(lapse.takes_effect(grace) - 1, end)
     if first <= last { cover.push(Period { first, last }) }
     reinstated = lapse.reinstated else return cover
     first = max(first, reinstated)

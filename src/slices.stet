@@ -3,13 +3,14 @@ part proofs/slices
 
 import ./calendar { Day, Period }
 import ./groups { Conventions, Group, Origins }
-import ./policies { Policy }
+import ./policies { Grace, Policy }
 import ./rates { RateTable }
 
 pub data Study {
   window: Period,
   conventions: Conventions,
   claims_are_deaths: Bool = false,
+  grace: Grace = 0,
   rate_table: RateTable? = none,
 }
 
@@ -18,7 +19,7 @@ pub data Slice { period: Period, group: Group }
 
 // Says whether the study counts `day` as time at risk.
 pub fn Study.is_at_risk(self, policy: Policy, day: Day) -> Bool {
-  @window.has(day) and policy.covers(day)
+  @window.has(day) and policy.covers(day, @grace)
 }
 
 // What the study does with a claim.
@@ -29,11 +30,11 @@ pub fn Study.verdict(self, policy: Policy, day: Day) -> Verdict {
     :counted(group) =>
       @is_at_risk(policy, day) and group == groups.group_on(policy.origins, day, @conventions)
     :outside_study => day < @window.first or day > @window.last
-    :not_covered => @window.first <= day <= @window.last and not policy.covers(day)
+    :not_covered => @window.first <= day <= @window.last and not policy.covers(day, @grace)
   }
 
   if not @window.has(day) { return :outside_study }
-  if not policy.covers_by_search(day) { return :not_covered }
+  if not policy.covers_by_search(day, @grace) { return :not_covered }
   :counted(groups.group_on(policy.origins, day, @conventions))
 }
 
@@ -62,7 +63,7 @@ pub fn Study.slices(self, policy: Policy) -> List<Slice> {
   }
 
   var slices = List<Slice>()
-  cover = policy.cover_within(@window)
+  cover = policy.cover_within(@window, @grace)
   for at, period in cover {
     invariant every day: Day {
       times_counted(slices, day) == cover[..at].count(done => done.has(day))

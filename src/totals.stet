@@ -317,7 +317,7 @@ spec fn claims_outside(study: Study, policy: Policy) -> Int {
 }
 
 spec fn claims_without_cover(study: Study, policy: Policy) -> Int {
-  policy.claims.count(day => study.window.has(day) and not policy.covers(day))
+  policy.claims.count(day => study.window.has(day) and not policy.covers(day, study.grace))
 }
 
 // The rate in hundred-millionths. A study with no table expects nothing, and one whose table lacks
