@@ -84,7 +84,8 @@ These were open questions. Only the first three change with `--deaths`.
   nothing is expected.
 
 ### With `--grace`
-- DAYS is a whole number from 0 to 365. Anything else names the option and exits with 2.
+- DAYS is a whole number from 0 to 365, and 030 and +30 are the same as 30. Anything else names the
+  option and exits with 2.
 - Each lapse gets that many days of cover, beginning on its own date, even if that's the start date,
   the day of a reinstatement or before the study. They're ordinary covered days, for exposure, claims
   and expected claims, so a table needs rates for them.

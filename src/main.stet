@@ -7,6 +7,7 @@ import ./book { Book }
 import ./calendar { LeapDay, Period }
 import ./groups { AgeBasis, Conventions }
 import ./input
+import ./policies { Grace }
 import ./rates { MissingRate, RateTable }
 import ./report
 import ./slices { Study }
@@ -22,6 +23,7 @@ data Options {
   leap_day: LeapDay = :feb28,  // where 29 February falls in a common year
   by: List<Dimension>,         // what to split the rows by; without this, age and policy year
   deaths: Bool,                // treat each claim as the customer's death, which ends the cover
+  grace: Grace = 0,            // days of cover for each lapse, from its own date
   expected: cli.File?,         // CSV of the rates to expect, by age and optionally policy_year
   trace: Text?,                // print this policy's slices and claims, in place of the totals
 }
@@ -36,6 +38,7 @@ Options is cli.Cli {
   age as "--age",
   leap_day as "--leap-day",
   by as "--by",
+  grace as "--grace DAYS",
   expected as "--expected TABLE"
 }
 
@@ -47,6 +50,7 @@ fn Options.study(self, take rate_table: RateTable?) -> Study {
     window: Period { first: @from.day_number(), last: @to.day_number() },
     conventions: Conventions { age_basis: @age, leap_day: @leap_day },
     claims_are_deaths: @deaths,
+    grace: @grace,
     rate_table,
   }
 }

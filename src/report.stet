@@ -134,6 +134,7 @@ fn declaration(study: Study) -> Text {
     """
 
   if study.claims_are_deaths { text.add("\nEach claim is a death, which ends the cover.") }
+  if study.grace > 0 { text.add("\nDays of grace for each lapse: {study.grace}.") }
   text
 }
 
