@@ -65,6 +65,7 @@ fn History.can_die_on(self, date: Date) -> Bool {
 
 type Basis = last | next | nearest
 type Leap = feb28 | mar1
+type GraceDays = Int where 0 <= it <= 365
 
 data Setup {
   one_end: Pick,
@@ -72,6 +73,7 @@ data Setup {
   basis: Basis,
   leap: Leap,
   deaths: Bool,
+  grace: GraceDays?,
   standard: Standard?,
 }
 
@@ -149,7 +151,7 @@ fn days_at_risk(history: History, setup: Setup) -> List<DayAtRisk> {
   age_month = if setup.basis == :nearest { (birth.month + 5) % 12 + 1 } else { birth.month }
   var days = List<DayAtRisk>(), age = if setup.basis == :next { 1 } else { 0 }, policy_year = 1
   death: Date? = if setup.deaths { history.claim_dates(setup).first() } else { none }
-  var is_in_force = false
+  var is_in_force = false, grace_left = 0
   for today in birth.through(setup.to()) {
     if today > birth and is_celebrated(today, age_month, birth.day, setup.leap) { age += 1 }
     if today > start and is_celebrated(today, start.month, start.day, setup.leap) {
@@ -158,13 +160,17 @@ fn days_at_risk(history: History, setup: Setup) -> List<DayAtRisk> {
 
     for event in dates[1..] {
       only_records_death = is_in_force and today == death
-      if event == today and not only_records_death { is_in_force = not is_in_force }
+      if event == today and not only_records_death {
+        if is_in_force { grace_left = setup.grace else 0 }
+        is_in_force = not is_in_force
+      }
     }
 
-    if is_in_force and today >= setup.from() {
+    if (is_in_force or grace_left > 0) and today >= setup.from() {
       days.push(DayAtRisk { date: today, age, policy_year })
     }
 
+    if grace_left > 0 { grace_left -= 1 }
     if today == death { break }
   }
 
@@ -206,6 +212,7 @@ fn expected_heading(setup: Setup) -> List<Text> {
   ]
 
   if setup.deaths { lines.push("Each claim is a death, which ends the cover.") }
+  if setup.grace is some(days) and days > 0 { lines.push("Days of grace for each lapse: {days}.") }
   lines
 }
 
@@ -315,9 +322,10 @@ fn write_book(histories: [History], setup: Setup) {
 fn check_output(histories: [History], setup: Setup, options: Str, expected: fn() -> List<Text>) {
   conventions = "--age {setup.basis.name} --leap-day {setup.leap.name}"
   deaths = if setup.deaths { "--deaths" } else { "" }
+  grace: Text = if setup.grace is some(days) { "--grace {days}" } else { "" }
   rates = if setup.standard is none { "" } else { "--expected r" }
   window = "--from {setup.from()} --to {setup.to()}"
-  result = run_command("p c {window} {conventions} {deaths} {rates} {options}")
+  result = run_command("p c {window} {conventions} {deaths} {grace} {rates} {options}")
   if lowest_without_rate(histories, setup) is some((age, policy_year)) {
     stderr = "exposure: r: no rate for age {age}, policy year {policy_year}\n"
     expect result == scenarios.CommandResult { exit_code: 1, stderr }
@@ -417,6 +425,26 @@ test "a death on the day of the last event matches the model" (events: Events, d
   })
 }
 
+// A drawn number of days seldom ends next to another event. Here each of these dates is the last
+// day of grace in some runs, and the day after it in others.
+test "grace that ends around a reinstatement, a claim or a death matches the model" with scenarios {
+  dates = [DayOfYear.feb28, :feb29, :mar1].map(day_of_year => Pick { year: 2096, day_of_year })
+  var events: List<Pick> = [dates[0], dates[0], dates[0]]
+  events.append(List.filled(each(0..=2), dates[2]))
+  history = History { events, claims: [dates[each(0..3)]], held_longer: 0, joined_older: 0 }
+  setup = Setup {
+    ..from_2097_to_2100(:last, :feb28, deaths: each(false, true)),
+    other_end: dates[0],
+    grace: each(0..=3),
+  }
+
+  scenarios.run(main.main, autostart: false, () => {
+    write_book([history], setup)
+    check_report([history], setup, [])
+    check_traces([history], setup)
+  })
+}
+
 // Born on 2000-02-29 and insured from 2088-08-31, so the ages pass 100 and the policy years
 // pass 10.
 fn centenarian() -> History {
@@ -454,6 +482,7 @@ fn from_2097_to_2100(
     basis,
     leap,
     deaths,
+    grace: none,
     standard,
   }
 }
@@ -463,8 +492,11 @@ fn with_and_without_table() -> Standard? {
 }
 
 test "a centenarian matches the model under every convention" with scenarios {
-  setup =
+  var setup =
     from_2097_to_2100(each(Basis.all), each(Leap.all), each(false, true), with_and_without_table())
+
+  // These days of grace pass a half-birthday and an anniversary, and still leave a gap.
+  if each(false, true) { setup.grace = 170 }
   scenarios.run(main.main, autostart: false, () => {
     write_book([centenarian()], setup)
     check_report([centenarian()], setup, Column.all)
