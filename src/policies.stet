@@ -75,14 +75,38 @@ claim every policy: Policy, day: Day, grace: Grace {
   }
 }
 
+// Grace takes no cover away. It adds just each lapse's first days, from the start up to any death.
+claim every policy: Policy, day: Day, grace: Grace {
+  is_day_of_grace = policy.origins.start.day_number() <= day
+    and not (policy.death is some(died) and died < day)
+    and any lapse in policy.lapses { 0 <= day - lapse.date < grace }
+
+  policy.covers(day, grace) == (policy.covers(day, grace: 0) or is_day_of_grace)
+} by {
+  // One lapse's days of grace never fall in another's gap.
+  prove every at, lapse in policy.lapses {
+    if lapse.includes(day, grace) {
+      every other in policy.lapses { other.date <= lapse.date or day < other.date }
+    }
+  } by {
+    prove every earlier in 0..at { policy.lapses[earlier].date <= lapse.date } by {
+      dates_rise(policy.lapses, earlier)
+    }
+
+    if at + 1 < policy.lapses.size { dates_rise(policy.lapses, at + 1) }
+  }
+}
+
 // Gives the same answer as `covers`, without going through the whole history.
 pub fn Policy.covers_by_search(self, day: Day, grace: Grace) -> Bool {
   claim result == @covers(day, grace)
 
   if not @spans(day) { return false }
 
-  // Only the latest lapse to have begun can still be going on.
-  begun = @lapses.partition_point(lapse => lapse.date <= day and not @is_record_of_death(lapse))
+  // Only the latest lapse to have taken effect can still be going on.
+  begun = @lapses.partition_point(
+    lapse => lapse.takes_effect(grace) <= day and not @is_record_of_death(lapse)
+  )
   not (@lapses[..begun].last() is some(latest) and latest.includes(day, grace))
 }
 
