@@ -1,8 +1,8 @@
 # Policy Exposure by Age
 
 `exposure` slices insurance policies at birthdays, anniversaries and year ends, and prints the exact
-time at risk and the claim rate for each age and policy year. It can also study deaths, and compare
-the claims with what a standard table expects.
+time at risk and the claim rate for each age and policy year. It can also study deaths, allow days of
+grace after a lapse, and compare the claims with what a standard table expects.
 
 ## Running it
 Build it with `stet build -o tmp/exposure`, and then try the made-up book in sample/:
@@ -35,6 +35,7 @@ To see one policy's slices, and what became of each of its claims:
 | `--leap-day feb28` or `mar1` | Where 29 February falls in a common year. The default is `feb28`. |
 | `--by age`, `policy-year` or `calendar-year` | What to split the rows by. Repeat it for more columns. The default is age and policy year. |
 | `--deaths` | Treat each claim as the customer's death, which ends the cover. |
+| `--grace DAYS` | Give each lapse this many days of cover, from 0 to 365. The default is 0. |
 | `--expected TABLE` | Add the claims that this table of rates expects, and the ratio of actual to expected. |
 | `--trace ID` | Print that policy's slices in place of the totals. |
 
@@ -74,6 +75,18 @@ risk is constant through the year, the rate is −ln(1 − q), so a q of 0.3 is 
 The command can't tell them apart, and an unconverted table expects too few deaths, most of all at
 old ages. The table's ages also have to be on the same basis as `--age`.
 
+## Days of grace
+Many books date a lapse at the missed premium, though claims are paid for about a month more.
+`--grace DAYS` gives each lapse that many days of cover, beginning on its own date. With `--grace 30`,
+a policy that lapses on 1 April is covered through 30 April, and a claim on 1 May is "not covered".
+
+It works in reports and traces, with any of the other options. Days of grace are ordinary covered
+days, so a table needs rates for them, and with `--deaths` a death ends them. A trace still shows the
+history as the file lists it.
+
+**A surrender that's listed as a lapse gets days of grace too,** since the file can't tell them
+apart. That adds exposure for days on which the customer had no cover.
+
 ## The files
 All are CSV in UTF-8, with a header, and dates are YYYY-MM-DD. Other columns are ignored.
 
@@ -83,12 +96,12 @@ P1,1980-06-15,2020-03-10,,
 P2,1980-02-29,2021-09-01,2023-04-01;2024-10-01,2023-07-01
 ```
 
-A policy is covered from its start. A lapse is the first day without cover, and a reinstatement is
-the first day back. If there are several, list them in order, with semicolons between. The first
-policy year is 1.
+A policy is covered from its start. A lapse is the first day without cover, or the first day of grace
+if there are any, and a reinstatement is the first day back. If there are several, list them in
+order, with semicolons between. The first policy year is 1.
 
 The file of claims has the columns `policy` and `date`. **Without `--deaths`, a claim doesn't end
-the cover, and one on the day of a lapse isn't covered.**
+the cover, and one on the day of a lapse isn't covered unless there are days of grace.**
 
 A table of rates has the columns `age`, `rate` and, optionally, `policy_year`:
 
@@ -104,13 +117,16 @@ has neither, the study is refused. A rate is from 0 to 100, with up to eight pla
 NOTES.md has the other conventions.
 
 ## How it's checked
-Proved, for every history, study window, convention and choice of `--by`:
+Proved, for every history, study window, convention, number of days of grace and choice of `--by`:
 - **Dates.** The dates that are read from a policy's cells are the ones written there. They're
   accepted exactly when the birth, the start, and then lapses and reinstatements in turn are in order.
-- **Cover.** A policy with no death covers a day exactly when, by that day, it has started and those
-  dates have as many reinstatements as lapses.
+- **Cover.** With no death and no grace, a policy covers a day exactly when, by that day, it has
+  started and those dates have as many reinstatements as lapses.
+- **Grace.** It takes no cover away, and adds just that many days from each lapse's own date, except
+  any that are after a death. Everything below treats them as covered days.
 - **Cover with a death.** The days before it are covered as they would have been, and no later day is
-  covered or in a slice. Its own day is covered unless the policy is still lapsed from an earlier date.
+  covered or in a slice. Its own day is covered unless the policy is still lapsed from an earlier date,
+  and has run out of grace.
 - **A claim's policy.** Given an id and a date, the claim goes to the policy with that id and to no
   other. It's refused exactly when there's no such policy or the date is before the birth, or, in a
   study of deaths, when the policy already has a death or the date is before its start or one of its
@@ -148,7 +164,7 @@ Only tested:
   for each slice and its one line for each claim.
 
 The tests compare every line of the report and of a trace with a day-by-day model, for every choice
-and order of `--by`, under all the conventions, with and without deaths and a table, and at ages past
-100. They also check the total and the claim counts of a million policies against a separate
-calculation, with both of those options and with neither, and that a policy with very many lapses and
-claims finishes in time.
+and order of `--by`, under all the conventions, with and without deaths, grace and a table, and at
+ages past 100. They also check the total and the claim counts of a million policies against a separate
+calculation: with none of those three, with grace, and with deaths and a table. And they check that a
+policy with very many lapses and claims finishes in time.
