@@ -121,16 +121,17 @@ Proved, for every history, study window, convention, number of days of grace and
 - **Dates.** The dates that are read from a policy's cells are the ones written there. They're
   accepted exactly when the birth, the start, and then lapses and reinstatements in turn are in order.
 - **Cover.** With no death and no grace, a policy covers a day exactly when, by that day, it has
-  started and those dates have as many reinstatements as lapses.
-- **Grace.** It takes no cover away, and adds just that many days from each lapse's own date, except
-  any that are after a death. Everything below treats them as covered days.
+  started and has been reinstated as often as it has lapsed, going by the dates in the file.
+- **Grace.** It takes no cover away. It adds just the days of grace, which begin on each lapse's own
+  date and stop at a death. Everything below treats them as covered days.
 - **Cover with a death.** The days before it are covered as they would have been, and no later day is
   covered or in a slice. Its own day is covered unless the policy is still lapsed from an earlier date,
   and has run out of grace.
 - **A claim's policy.** Given an id and a date, the claim goes to the policy with that id and to no
-  other. It's refused exactly when there's no such policy or the date is before the birth, or, in a
-  study of deaths, when the policy already has a death or the date is before its start or one of its
-  reinstatements. There each claim is its policy's death, and in any other study none is.
+  other. It's refused if there's no such policy, or if the date is before the birth. With `--deaths`,
+  it's also refused if the policy already has a death, or if the date is before the start or a
+  reinstatement. It's never refused otherwise. A claim is its policy's death only with `--deaths`,
+  and then always.
 - **Slices.** Each covered day inside the study is in exactly one of a policy's slices, and no other
   day is in any. So the slices add up to exactly those days. They're in order of date, and are cut
   only at a gap in cover or a change of group.
@@ -140,12 +141,12 @@ Proved, for every history, study window, convention, number of days of grace and
 - **Rows.** Each row's days and claims are what you'd get by going through the covered days and
   claims one at a time, and putting each in the group that applied on its date. Every row has
   exposure. Its expected claims have each of those days' own rate, once.
-- **The total.** It has every covered day inside the study, that day's rate, and every claim on such
-  a day, once.
+- **The total.** Each covered day inside the study is counted once, and so are its rate and each
+  claim on it.
 - **Missing rates.** Adding up a study fails exactly when its table has no rate for a covered day
-  inside it. The failure has the lowest such age, and then that age's lowest such policy year.
-- **Other claims.** One is "outside the study" if its date is, and otherwise "not covered". The
-  report's two counts are each exact.
+  inside it. It names the lowest such age, and then that age's lowest such policy year.
+- **Claims that aren't counted.** Each is "outside the study" if its date is, and otherwise "not
+  covered". The report's count of each kind is exact.
 - **A claim in a trace.** Its verdict is worded by those same rules. It's counted exactly when one of
   the slices has its date, and then at that slice's age and policy year.
 - **Rounding.** Years, rates, expected claims and a/e are the exact figures, rounded to the nearest
@@ -155,16 +156,22 @@ Where the proofs stop: they begin at a policy's cells, each claim's id and date,
 settings and the rate that the table gives each group. They end at the figures, slices and verdicts.
 They're about runs that finish, so they don't rule out a crash, as when memory runs out.
 
-Only tested:
-- Before that: reading the options, splitting the CSV, finding and trimming each cell, that a
-  well-written date is never refused, that every row becomes one policy under its id or one claim on
-  its date, and each refusal's file, line and exit code. So are reading and checking a table of
-  rates, and choosing its row for an age and policy year.
-- After it: sorting and laying out the figures as text, and a trace's totals, its expected claims
-  for each slice and its one line for each claim.
+There's one gap in between. The rules about grace and deaths are proved for the lapses and
+reinstatements that the program keeps after reading a row. That it keeps every one that's listed, even
+a lapse on the day of a reinstatement, is only tested.
+
+Also only tested:
+- Reading the options, and passing them on to the study.
+- Splitting the CSV, and finding and trimming each cell.
+- That a well-written date is never refused, and that every row becomes one policy under its id or
+  one claim on its date.
+- Reading and checking a table of rates, and choosing its row for an age and policy year.
+- Each refusal's file, line and exit code.
+- Sorting the figures, and laying them out as text under their heading.
+- A trace's history, its totals, its expected claims for each slice and its one line for each claim.
 
 The tests compare every line of the report and of a trace with a day-by-day model, for every choice
 and order of `--by`, under all the conventions, with and without deaths, grace and a table, and at
 ages past 100. They also check the total and the claim counts of a million policies against a separate
-calculation: with none of those three, with grace, and with deaths and a table. And they check that a
-policy with very many lapses and claims finishes in time.
+calculation: in a plain study, with grace, and with deaths and a table. And they check that a policy
+with very many lapses and claims finishes in time.
