@@ -69,8 +69,9 @@ These were open questions. Only the first three change with `--deaths`.
 - The heading says that each claim is a death. A trace shows the history as the file lists it.
 
 ### With `--expected`
-- A table's age is a whole number from 0, on the study's own basis. Its policy year is a whole number
-  from 1, or blank. Both are just digits, of any length, and 040 is the same as 40.
+- A table's age is the age on each day, on the study's own basis, and never the age at entry. It's a
+  whole number from 0, and the policy year is one from 1, or blank. Both are just digits, of any
+  length, and 040 is the same as 40.
 - A rate is claims per year, from 0 to 100: digits, optionally with a point and one to eight more.
 - Anything else in those cells is bad data, and so is a second row for one age and policy year (or
   both blank), even if the study doesn't need that row. The order of the rows doesn't matter.

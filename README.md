@@ -75,6 +75,16 @@ risk is constant through the year, the rate is −ln(1 − q), so a q of 0.3 is 
 The command can't tell them apart, and an unconverted table expects too few deaths, most of all at
 old ages. The table's ages also have to be on the same basis as `--age`.
 
+**A table's age is the age on each day, so one by age at entry needs restating first.** Most select
+tables give the age at which the policy began. The command can't tell, and would use the rates of
+people who joined years older. Change each row's age to the age at entry plus the policy year, minus
+1, so that `39,4,0.002` becomes `42,4,0.002`. Ultimate rates go under the age reached, with a blank
+policy year.
+
+This is approximate. The age goes up partway through a policy year, and the rest of that year takes
+the rate for the next age at entry, so the table needs those rows too. Someone who began at 39 gets
+the rate for entry at 39 while they're 42 in year 4, and the one for entry at 40 once they're 43.
+
 ## Days of grace
 Many books date a lapse at the missed premium, though claims are paid for about a month more.
 `--grace DAYS` gives each lapse that many days of cover, beginning on its own date. With `--grace 30`,

@@ -715,3 +715,58 @@ test "the days of grace may have a leading zero or a plus sign" with scenarios {
       == run_command("{study_of_2023} --grace 30")
   })
 }
+
+// Policy A began at 39, and has no claims.
+fn with_policy_a(scene: fn()) {
+  scenarios.run(main, autostart: false, () => {
+    write_file(
+      "policies.csv",
+      "policy,birth,start,lapse,reinstatement\nA,1980-06-15,2020-03-10,,\n",
+    )
+    write_file("claims.csv", "policy,date\n")
+    scene()
+  })
+}
+
+test "a table's age is the age on each day, and not the age at entry" with scenarios {
+  rates = """
+    age,policy_year,rate
+    39,3,0.001
+    39,4,0.002
+    42,3,0.01
+    42,4,0.02
+    43,4,0.03
+    """
+
+  expected = """
+    Study from 2023-01-01 to 2023-12-31, by age last birthday.
+    In a common year, 29 February falls on 28 February.
+    A year is 365.25 days, and a rate is claims per year.
+
+      age  policy_year  days   years  claims      rate  expected     a/e
+       42            3    68  0.1862       0  0.000000    0.0019  0.0000
+       42            4    97  0.2656       0  0.000000    0.0053  0.0000
+       43            4   200  0.5476       0  0.000000    0.0164  0.0000
+    total                365  0.9993       0  0.000000    0.0236  0.0000
+
+    Claims: 0 counted, 0 not covered, 0 outside the study
+
+    """
+
+  with_policy_a(() => {
+    write_file("rates.csv", rates)
+    expect run_command("{study_of_2023} --expected rates.csv") == CommandResult { stdout: expected }
+  })
+}
+
+test "a table that's restated as the README says needs the next age at entry too" with scenarios {
+  entry_at_39 = "age,policy_year,rate\n41,3,0.001\n42,4,0.002\n"
+  entry_at_40 = "42,3,0.001\n43,4,0.002\n"
+  with_policy_a(() => {
+    command = "{study_of_2023} --expected rates.csv"
+    write_file("rates.csv", entry_at_39)
+    expect run_command(command) == refused(1, "rates.csv: no rate for age 42, policy year 3")
+    write_file("rates.csv", entry_at_39 + entry_at_40)
+    expect run_command(command).stdout.contains("365  0.9993       0  0.000000    0.0018  0.0000\n")
+  })
+}
