@@ -38,6 +38,8 @@ These were open questions. Only the first three change with `--deaths`.
 - No age is too old. A birth in 0080, mistyped for 1980, gives rows at age 1940.
 - A year of exposure is 365.25 days. The days are exact, and are always printed.
 - A death ends only its own policy. Each policy is one life, and needs its own claim.
+- A study may end in the future, and a file's last line needs no line ending. A death that's listed
+  only as a lapse gets days of grace. The command warns about none of these.
 - A table's unknown columns are ignored, including a misspelled `policy_year`. Each rate then applies
   to every policy year, and two rows for one age are refused.
 

@@ -94,8 +94,9 @@ It works in reports and traces, with any of the other options. Days of grace are
 days, so a table needs rates for them, and with `--deaths` a death ends them. A trace still shows the
 history as the file lists it.
 
-**A surrender that's listed as a lapse gets days of grace too,** since the file can't tell them
-apart. That adds exposure for days on which the customer had no cover.
+**A surrender or a death that's listed only as a lapse gets days of grace too,** since the file can't
+tell them apart. That adds exposure for days on which the customer had no cover. A death ends the
+grace only with `--deaths`, and a claim on that policy.
 
 ## The files
 All are CSV in UTF-8, with a header, and dates are YYYY-MM-DD. Other columns are ignored.
