@@ -770,3 +770,28 @@ test "a table that's restated as the README says needs the next age at entry too
     expect run_command(command).stdout.contains("365  0.9993       0  0.000000    0.0018  0.0000\n")
   })
 }
+
+const ditto_refusal = "a quote looks like a ditto mark, and would hide rows inside one cell"
+
+test "ditto marks can't hide a claim" with scenarios {
+  with_policy_a(() => {
+    write_file("claims.csv", "policy,date,note\nA,2023-02-01,\"\nA,2023-02-02,\"\nA,2023-02-03,y\n")
+    expect run_command(study_of_2023) == refused(1, "claims.csv:2: {ditto_refusal}")
+  })
+}
+
+test "ditto marks can't hide policies, even from a trace of another" with scenarios {
+  policies = """
+    policy,branch,birth,start,lapse,reinstatement
+    A,Leeds,1980-06-15,2020-03-10,,
+    B,",1970-01-01,2020-01-01,,
+    C,York,1965-01-01,2020-01-01,,
+    D,",1960-01-01,2020-01-01,,
+
+    """
+
+  with_policy_a(() => {
+    write_file("policies.csv", policies.replace("\n", "\r\n"))
+    expect run_command("{study_of_2023} --trace A") == refused(1, "policies.csv:3: {ditto_refusal}")
+  })
+}
