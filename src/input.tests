@@ -1,0 +1,101 @@
+// Changes how each of the three files is written, and checks that the command either prints the
+// same figures or refuses the file.
+import server/scenarios { CommandResult, run_command, write_file }
+import ./main
+
+// Every row and column makes a difference to the figures.
+type File = policies | claims | rates
+
+fn File.lines(self) -> List<Text> {
+  match self {
+    :policies => [
+      "policy,birth,start,lapse,reinstatement",
+      "A,1980-06-15,2020-03-10,,",
+      "B,1980-07-01,2020-01-01,2023-04-01,2023-05-01",
+      "C,1980-08-01,2020-01-01,,",
+    ]
+    :claims => ["policy,date", "A,2023-02-01", "A,2023-02-02", "A,2023-02-03"]
+    :rates => ["age,policy_year,rate", "42,,0.1", "43,,0.2", "43,4,0.3"]
+  }
+}
+
+// Returns the file's lines with one more column, at any position.
+fn File.with_column(self, position: u8, cell_on: fn(Int) -> Text) -> List<Text> {
+  var lines = List<Text>()
+  for index, line in @lines() {
+    var cells: List<Text> = line.split(',').map(text => "{text}")
+    cells.insert(Int(position) % (cells.size + 1), cell_on(index))
+    lines.push(cells.join(","))
+  }
+
+  lines
+}
+
+// Runs a report and a trace with `text` in place of the file. They have to be refused as `refusal`
+// says, which is a line number and a message, or else print what they did before.
+fn check(file: File, text: Str, refusal: Str?) {
+  study = "policies claims --from 2023-01-01 --to 2023-12-31 --expected rates"
+  scenarios.run(main.main, autostart: false, () => {
+    for command in [study, "{study} --trace A"] {
+      for plain in File.all { write_file(plain.name, plain.lines().join("\n")) }
+      before = run_command(command)
+      expect before.exit_code == 0
+      write_file(file.name, text)
+      expect run_command(command) == match refusal {
+        some(reason) => CommandResult { exit_code: 1, stderr: "exposure: {file.name}:{reason}\n" }
+        none => before
+      }
+    }
+  })
+}
+
+const ditto_refusal = "a quote looks like a ditto mark, and would hide rows inside one cell"
+
+table Ending | text: Str {
+  lf         | "\n"
+  cr_lf      | "\r\n"
+  blank_line | "\n\n"
+}
+
+test "no row is lost to ditto marks, in any column, on any lines" (
+  file: File,
+  position: u8,
+  is_marked: [Bool; 4],
+  ending: Ending,
+) with scenarios {
+  lines = file.with_column(position, index => if is_marked[index] { "\"" } else { "note" })
+  text = lines.join(ending.text)
+  first = is_marked.find(true) else return check(file, text, none)
+  line = first * ending.text.count("\n") + 1
+  is_alone = is_marked.count(marked => marked) == 1
+  check(file, text, "{line}: {if is_alone { "a quote isn't closed" } else { ditto_refusal }}")
+}
+
+table Piece      | text: Str | is_space: Bool | is_break: Bool {
+  comma          | ","       | false          | false
+  lf             | "\n"      | false          | true
+  cr_lf          | "\r\n"    | false          | true
+  cr             | "\r"      | false          | true
+  space          | " "       | true           | false
+  tab            | "\t"      | true           | false
+  no_break_space | "\u{a0}"  | true           | false
+  letter         | "é"       | false          | false
+  quote          | "\"\""    | false          | false
+}
+
+type Pieces = List<Piece> where it.size <= 5
+
+test "a cell is refused just when it has a comma and a line break, and begins with one" (
+  file: File,
+  position: u8,
+  marked: u8,
+  pieces: Pieces,
+) with scenarios {
+  row = Int(marked) % 4
+  quoted = "\"" + pieces.map(piece => piece.text).join("") + "\""
+  lines = file.with_column(position, index => if index == row { quoted } else { "note" })
+  is_refused = pieces.has(:comma)
+    and pieces.any(piece => piece.is_break)
+    and pieces.first_where(piece => not piece.is_space) is some(:comma | :lf | :cr_lf | :cr)
+  check(file, lines.join("\n"), if is_refused { "{row + 1}: {ditto_refusal}" } else { none })
+}
