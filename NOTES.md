@@ -57,6 +57,9 @@ These were open questions. Only the first three change with `--deaths`.
 - A header that names a column twice is refused, even if the study doesn't use that column. Headings
   are compared with their case, so a column "Lapse" beside "lapse" is ignored. Any number of them
   may be empty, but two that hold just the same spaces count as a repeat.
+- A cell or a heading that holds both a comma and a line break, and begins with one of them, is bad
+  data, on the line where its row begins. Spaces before it don't count. A line break is CR or LF, even
+  a CR alone, while U+0085, U+2028 and U+2029 are spaces here.
 - A file that isn't UTF-8 is bad data, even if the wrong byte is in a column that's ignored.
 - A trace checks every file in full, as a report does.
 

@@ -125,6 +125,11 @@ age,policy_year,rate
 A day takes the rate for its age and policy year, or else its age's row with no policy year. If it
 has neither, the study is refused. A rate is from 0 to 100, with up to eight places.
 
+These would give a wrong figure in silence, so they're refused as bad data:
+- **Ditto marks.** CSV reads all the rows between two lone `"` marks as one cell. So no cell or
+  heading may hold both a comma and a line break and, spaces aside, begin with one of them. Other
+  cells of several lines are fine.
+
 NOTES.md has the other conventions.
 
 ## How it's checked

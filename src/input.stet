@@ -8,6 +8,7 @@ pub data BadLine { line: Int, problem: Problem }
 pub type Problem =
   | not_utf8
   | not_csv(csv.ErrorKind)
+  | ditto_mark
   | missing_column(Text)
   | bad_date(column: Text, cell: Text)
   | blank_id
@@ -29,6 +30,7 @@ pub fn Problem.message(self) -> Text {
   match self {
     :not_utf8 => "the line isn't UTF-8"
     :not_csv(kind) => "{kind.message()}"
+    :ditto_mark => "a quote looks like a ditto mark, and would hide rows inside one cell"
     :missing_column(name) => "the header has no column called {name}"
     :bad_date(column, cell) => "{column} needs a real date, as YYYY-MM-DD, but has \"{cell}\""
     :blank_id => "the policy has no id"
@@ -61,6 +63,7 @@ pub fn cell(row: csv.Reader, column: Str) -> Str {
 pub fn each_row(file: [u8], columns: [Str], handle: fn(csv.Reader) fails Problem) {
   text = decode(file)
   var rows = csv.named_reader(text, ',') catch e { fail not_csv(e) }
+  check_cells(rows.names) catch problem { fail BadLine { line: rows.line, problem } }
   rows.rename_columns(name => unicode.trim(name)) catch e { fail not_csv(e) }
   for column in columns {
     if not rows.names.has(column) {
@@ -69,8 +72,25 @@ pub fn each_row(file: [u8], columns: [Str], handle: fn(csv.Reader) fails Problem
   }
 
   while (rows.next() catch e { fail not_csv(e) }) {
-    handle(rows) catch problem { fail BadLine { line: rows.line, problem } }
+    {
+      check_cells(rows.row)
+      handle(rows)
+    } catch problem {
+      fail BadLine { line: rows.line, problem }
+    }
   }
+}
+
+// The cells must be as they're written, since trimming takes away a line break at the start.
+fn check_cells(cells: [Text]) {
+  if cells.any(text => hides_rows(text)) { fail Problem.ditto_mark }
+}
+
+// CSV reads everything between two lone quotes as one cell. That begins with whatever ended the
+// first quote's own cell, which is a comma or a line break.
+fn hides_rows(text: Str) -> Bool {
+  first = text.chars.first_where(c => c is '\r' | '\n' or not c.is_space())
+  first is some(',' | '\r' | '\n') and text.has(',') and (text.has('\r') or text.has('\n'))
 }
 
 fn decode(file: [u8]) -> Str {
