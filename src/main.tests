@@ -795,3 +795,16 @@ test "ditto marks can't hide policies, even from a trace of another" with scenar
     expect run_command("{study_of_2023} --trace A") == refused(1, "policies.csv:3: {ditto_refusal}")
   })
 }
+
+test "an invisible character can't hide a repeated policy" with scenarios {
+  (id, code) = each(("\u{feff}A", "U+FEFF"), ("A\u{200b}", "U+200B"))
+  dates = ",1980-06-15,2020-03-10,,\n"
+  with_policy_a(() => {
+    write_file(
+      "policies.csv",
+      "\u{feff}policy,birth,start,lapse,reinstatement\nA{dates}{id}{dates}",
+    )
+    expect run_command(study_of_2023)
+      == refused(1, "policies.csv:3: the id has an invisible character, {code}")
+  })
+}
