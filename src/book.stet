@@ -39,14 +39,19 @@ pub type Book {
 pub fn read_policies(policies_csv: [u8], claims_are_deaths: Bool = false) -> Book {
   var book = Book { claims_are_deaths }
   each_row(policies_csv, ["policy", "birth", "start", "lapse", "reinstatement"], row => {
-    id = cell(row, "policy")
-    if id.is_empty() { fail Problem.blank_id }
-    if book.positions.has(id) { fail Problem.repeated_id(id) }
-    book.positions[id] = book.policies.size
-    book.policies.push(read_dates(row).to_policy())
+    book.add_policy(row)
   })
 
   book
+}
+
+fn Book.add_policy(edit self, row: csv.Reader) {
+  id = cell(row, "policy")
+  if id.is_empty() { fail Problem.blank_id }
+  if @positions.has(id) { fail Problem.repeated_id(id) }
+  policy = read_dates(row).to_policy()
+  @positions[id] = @policies.size
+  @policies.push(policy)
 }
 
 pub fn Book.read_claims(edit self, claims_csv: [u8]) {
