@@ -23,6 +23,11 @@ pub type Book {
     if a != b and @positions.has(a) { @positions.get(a) != @positions.get(b) }
   }
 
+  // No two ids differ only by characters that can't be seen, since none has any.
+  claim every id: Text {
+    if @positions.has(id) { is_all_visible(id) }
+  }
+
   // Nobody has a claim from before they were born.
   claim every policy in @policies {
     every day in policy.claims { policy.origins.birth.day_number() <= day }
@@ -160,6 +165,10 @@ fn read_days(row: csv.Reader, column: Str) -> List<Day> {
 
 fn parse_date(text: Str, column: Str) -> Date {
   Date.parse(text) else fail Problem.bad_date(column, text)
+}
+
+spec fn is_all_visible(text: Str) -> Bool {
+  every c in text.char_list() { not unicode.is_default_ignorable(c) }
 }
 
 // The text is just these days, written in this order with semicolons between them.

@@ -99,3 +99,58 @@ test "a cell is refused just when it has a comma and a line break, and begins wi
     and pieces.first_where(piece => not piece.is_space) is some(:comma | :lf | :cr_lf | :cr)
   check(file, lines.join("\n"), if is_refused { "{row + 1}: {ditto_refusal}" } else { none })
 }
+
+// The first and last of each run of Default_Ignorable_Code_Point, in Unicode's own list.
+const invisible_runs: List<(u32, u32)> = [
+  (0xad, 0xad),
+  (0x34f, 0x34f),
+  (0x61c, 0x61c),
+  (0x115f, 0x1160),
+  (0x17b4, 0x17b5),
+  (0x180b, 0x180f),
+  (0x200b, 0x200f),
+  (0x202a, 0x202e),
+  (0x2060, 0x206f),
+  (0x3164, 0x3164),
+  (0xfe00, 0xfe0f),
+  (0xfeff, 0xfeff),
+  (0xffa0, 0xffa0),
+  (0xfff0, 0xfff8),
+  (0x1bca0, 0x1bca3),
+  (0x1d173, 0x1d17a),
+  (0xe0000, 0xe0fff),
+]
+
+data Invisible { run: u8, offset: u16 }
+
+fn Invisible.char(self) -> Char {
+  (first, last) = invisible_runs[Int(@run) % invisible_runs.size]
+  Char.of(first + u32(@offset) % (last - first + 1)) else panic("the runs hold only characters")
+}
+
+fn code_of(c: Char) -> Text { "U+" + Int(c).to_radix(16, 4).upper_ascii() }
+
+test "an id with invisible characters is refused, and the first is named" (
+  is_in_claims: Bool,
+  first: Invisible,
+  later: Invisible?,
+  layout: u8,
+) with scenarios {
+  file = if is_in_claims { File.claims } else { File.policies }
+  layouts = ["1A2", "A12", " 1 A 2 ", "A1B2", "12"]
+  id = layouts[Int(layout) % layouts.size]
+    .replace("1", "{first.char()}")
+    .replace("2", if later is some(other) { "{other.char()}" } else { "" })
+  var lines = file.lines()
+  lines.push(lines[1].replace("A", id))
+  check(file, lines.join("\n"), "5: the id has an invisible character, {code_of(first.char())}")
+}
+
+test "a file may begin with a byte-order mark, and ignored cells may be invisible" (
+  file: File,
+  position: u8,
+  invisible: Invisible,
+) with scenarios {
+  lines = file.with_column(position, _ => "{invisible.char()}")
+  check(file, "\u{feff}" + lines.join("\n"), none)
+}
