@@ -54,6 +54,9 @@ These were open questions. Only the first three change with `--deaths`.
   days, so the rows' years may differ from the total's in the last places.
 - Ids are compared exactly, including their case. Spaces around a cell or a heading are ignored,
   including no-break spaces and Unicode's other kinds.
+- An id, of a policy or a claim, is bad data if it has an invisible character, meaning one that
+  Unicode calls default ignorable. The first is named, as in `U+200B`. One byte-order mark at the
+  start of a file is skipped.
 - A header that names a column twice is refused, even if the study doesn't use that column. Headings
   are compared with their case, so a column "Lapse" beside "lapse" is ignored. Any number of them
   may be empty, but two that hold just the same spaces count as a repeat.

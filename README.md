@@ -129,6 +129,9 @@ These would give a wrong figure in silence, so they're refused as bad data:
 - **Ditto marks.** CSV reads all the rows between two lone `"` marks as one cell. So no cell or
   heading may hold both a comma and a line break and, spaces aside, begin with one of them. Other
   cells of several lines are fine.
+- **An invisible character in an id,** which could hide a repeated policy. That's any that Unicode
+  calls default ignorable, such as a zero-width space, or a byte-order mark where two exports were
+  joined. One byte-order mark at the start of a file is fine.
 
 NOTES.md has the other conventions.
 
@@ -143,6 +146,8 @@ Proved, for every history, study window, convention, number of days of grace and
 - **Cover with a death.** The days before it are covered as they would have been, and no later day is
   covered or in a slice. Its own day is covered unless the policy is still lapsed from an earlier date,
   and has run out of grace.
+- **Ids.** An id is read as it stands in its trimmed cell, unless it has an invisible character, and
+  then it's refused. No policy in a study has such an id.
 - **A claim's policy.** Given an id and a date, the claim goes to the policy with that id and to no
   other. It's refused if there's no such policy, or if the date is before the birth. With `--deaths`,
   it's also refused if the policy already has a death, or if the date is before the start or a

@@ -51,7 +51,7 @@ pub fn read_policies(policies_csv: [u8], claims_are_deaths: Bool = false) -> Boo
 }
 
 fn Book.add_policy(edit self, row: csv.Reader) {
-  id = cell(row, "policy")
+  id = read_id(row)
   if id.is_empty() { fail Problem.blank_id }
   if @positions.has(id) { fail Problem.repeated_id(id) }
   policy = read_dates(row).to_policy()
@@ -61,8 +61,20 @@ fn Book.add_policy(edit self, row: csv.Reader) {
 
 pub fn Book.read_claims(edit self, claims_csv: [u8]) {
   each_row(claims_csv, ["policy", "date"], row => {
-    @add_claim(cell(row, "policy"), parse_date(cell(row, "date"), "date").day_number())
+    @add_claim(read_id(row), parse_date(cell(row, "date"), "date").day_number())
   })
+}
+
+fn read_id(row: csv.Reader) -> Str {
+  claim succeeds == is_all_visible(cell(row, "policy"))
+  claim if succeeds { result == cell(row, "policy") }
+
+  id = cell(row, "policy")
+  if id.chars.first_where(c => unicode.is_default_ignorable(c)) is some(invisible) {
+    fail Problem.invisible_in_id(invisible)
+  }
+
+  id
 }
 
 fn Book.add_claim(edit self, id: Str, day: Day) {

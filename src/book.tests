@@ -119,8 +119,9 @@ test "ids that look alike are different policies" {
 
 type DrawnIds = List<Text> where it.size <= 20
 
-test "any id is kept as it's written" (drawn: DrawnIds) {
-  check_ids(Set.of(drawn.map(text => "<{text}>")).keys())
+test "any id without invisible characters is kept as it's written" (drawn: DrawnIds) {
+  visible = drawn.map(text => unicode.split_where(text, unicode.is_default_ignorable).join(""))
+  check_ids(Set.of(visible.map(text => "<{text}>")).keys())
 }
 
 test "a history can't begin before the birth or lapse before the start" {

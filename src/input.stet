@@ -12,6 +12,7 @@ pub type Problem =
   | missing_column(Text)
   | bad_date(column: Text, cell: Text)
   | blank_id
+  | invisible_in_id(Char)
   | repeated_id(Text)
   | unknown_id(Text)
   | starts_before_birth
@@ -34,6 +35,7 @@ pub fn Problem.message(self) -> Text {
     :missing_column(name) => "the header has no column called {name}"
     :bad_date(column, cell) => "{column} needs a real date, as YYYY-MM-DD, but has \"{cell}\""
     :blank_id => "the policy has no id"
+    :invisible_in_id(c) => "the id has an invisible character, {code_point(c)}"
     :repeated_id(id) => "policy \"{id}\" is on an earlier line too"
     :unknown_id(id) => "policy \"{id}\" isn't in the file of policies"
     :starts_before_birth => "the policy starts before the birth"
@@ -52,6 +54,8 @@ pub fn Problem.message(self) -> Text {
     :repeated_rate(age, year) => "age {age}, policy year {year} is on an earlier line too"
   }
 }
+
+fn code_point(c: Char) -> Text { "U+{Int(c).hex(4).upper_ascii()}" }
 
 pub fn cell(row: csv.Reader, column: Str) -> Str {
   text = row.get(column) else panic("each_row has checked the header for this column")

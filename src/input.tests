@@ -154,3 +154,12 @@ test "a file may begin with a byte-order mark, and ignored cells may be invisibl
   lines = file.with_column(position, _ => "{invisible.char()}")
   check(file, "\u{feff}" + lines.join("\n"), none)
 }
+
+test "an id may have the characters on each side of the invisible ones" with scenarios {
+  var id = "C"
+  for (first, last) in invisible_runs {
+    for code in [first - 1, last + 1] { id.push_char(Char.of(code) else panic("it's a character")) }
+  }
+
+  check(:policies, File.policies.lines().join("\n").replace("C", id), none)
+}
