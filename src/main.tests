@@ -808,3 +808,29 @@ test "an invisible character can't hide a repeated policy" with scenarios {
       == refused(1, "policies.csv:3: the id has an invisible character, {code}")
   })
 }
+
+fn near_miss(heading: Str, column: Str) -> Text {
+  "the heading \"{heading}\" has to be just {column}, in lower case with no invisible characters"
+}
+
+test "a heading that's nearly policy_year can't give one year's rate to others" with scenarios {
+  with_policy_a(() => {
+    command = "{study_of_2023} --expected rates.csv"
+    write_file("rates.csv", "age,Policy_Year,rate\n42,1,0.01\n43,1,0.03\n")
+    expect run_command(command)
+      == refused(1, "rates.csv:1: {near_miss("Policy_Year", "policy_year")}")
+    write_file("rates.csv", "\u{feff}\u{feff}policy_year,age,rate\n1,42,0.01\n1,43,0.03\n")
+    expect run_command(command)
+      == refused(1, "rates.csv:1: {near_miss("\u{feff}policy_year", "policy_year")}")
+  })
+}
+
+test "a heading that's nearly lapse can't leave a policy in force" with scenarios {
+  with_policy_a(() => {
+    write_file(
+      "policies.csv",
+      "policy,birth,start,lapse,reinstatement,Lapse\nA,1980-06-15,2020-03-10,,,2023-04-01\n",
+    )
+    expect run_command(study_of_2023) == refused(1, "policies.csv:1: {near_miss("Lapse", "lapse")}")
+  })
+}
