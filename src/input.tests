@@ -1,5 +1,6 @@
 // Changes how each of the three files is written, and checks that the command either prints the
 // same figures or refuses the file.
+import system
 import server/scenarios { CommandResult, run_command, write_file }
 import ./main
 
@@ -162,4 +163,71 @@ test "an id may have the characters on each side of the invisible ones" with sce
   }
 
   check(:policies, File.policies.lines().join("\n").replace("C", id), none)
+}
+
+fn File.columns(self) -> List<Text> { @lines()[0].split(',').map(name => "{name}") }
+
+// A way to write a heading. Each bit of `capitals` is for one letter. A stray character is always
+// invisible, and the one in front may have a space after it.
+data Spelling { capitals: u16, stray: (u8, Invisible)?, in_front: Invisible?, is_spaced: Bool }
+
+fn Spelling.of(self, column: Str) -> Text {
+  var heading = ""
+  for at, c in column.char_list() {
+    heading.push_char(if ((@capitals >> at) & 1) == 1 { c.upper_ascii() } else { c })
+  }
+
+  if @stray is some((position, invisible)) {
+    heading.insert(Int(position) % (heading.size + 1), "{invisible.char()}")
+  }
+
+  front = @in_front else return heading
+  "{front.char()}{if @is_spaced { " " } else { "" }}{heading}"
+}
+
+test "no column is passed over for its heading's capitals or invisible characters" (
+  file: File,
+  choice: u8,
+  spelling: Spelling,
+  position: u8,
+  is_alone: Bool,
+) with scenarios {
+  columns = file.columns()
+  column = columns[Int(choice) % columns.size]
+  heading = spelling.of(column)
+  var lines = file.lines()
+  if is_alone {
+    lines[0] = columns.map(name => if name == column { " {heading} " } else { name }).join(",")
+  } else {
+    lines = file.with_column(position, index => if index == 0 { " {heading} " } else { "1" })
+  }
+
+  // The blank line moves the header to line 2.
+  text = "\n" + lines.join("\n")
+  if heading == column {
+    return check(file, text, if is_alone { none } else { "2: two columns have the same name" })
+  }
+
+  problem = if is_alone and column != "policy_year" {
+    "the header has no column called {column}"
+  } else {
+    shown = system.unquoted_line(heading)
+    "the heading \"{shown}\" has to be just {column}, in lower case with no invisible characters"
+  }
+
+  check(file, text, "2: {problem}")
+}
+
+test "any other column is ignored, even a misspelled one or another file's" (
+  file: File,
+  choice: u8,
+  spelling: Spelling,
+  position: u8,
+) with scenarios {
+  var others =
+    File.all.flat_map(other => other.columns()).filter(name => not file.columns().has(name))
+  others.append(["policy year", "policyyear", "lapsed", "dat", "rates"])
+  heading = spelling.of(others[Int(choice) % others.size])
+  lines = file.with_column(position, index => if index == 0 { heading } else { "1" })
+  check(file, lines.join("\n"), none)
 }
