@@ -40,8 +40,8 @@ These were open questions. Only the first three change with `--deaths`.
 - A death ends only its own policy. Each policy is one life, and needs its own claim.
 - A study may end in the future, and a file's last line needs no line ending. A death that's listed
   only as a lapse gets days of grace. The command warns about none of these.
-- A table's unknown columns are ignored, including a misspelled `policy_year`. Each rate then applies
-  to every policy year, and two rows for one age are refused.
+- A table's unknown columns are ignored, including a misspelled `policy_year`, such as `policy year`.
+  Each rate then applies to every policy year, and two rows for one age are refused.
 
 ### Every study
 - A reinstatement doesn't restart the policy years. They always count from the start date.
@@ -58,8 +58,11 @@ These were open questions. Only the first three change with `--deaths`.
   Unicode calls default ignorable. The first is named, as in `U+200B`. One byte-order mark at the
   start of a file is skipped.
 - A header that names a column twice is refused, even if the study doesn't use that column. Headings
-  are compared with their case, so a column "Lapse" beside "lapse" is ignored. Any number of them
-  may be empty, but two that hold just the same spaces count as a repeat.
+  are compared with their case, so "Note" beside "note" is no repeat. Any number of them may be
+  empty, but two that hold just the same spaces count as a repeat.
+- A heading that isn't a column read from its file, but would be in lower case and without invisible
+  characters or the spaces then around it, is bad data, and the message names that column. A missing
+  required column is reported first, so "Lapse" with no "lapse" beside it is reported as that.
 - A cell or a heading that holds both a comma and a line break, and begins with one of them, is bad
   data, on the line where its row begins. Spaces before it don't count. A line break is CR or LF, even
   a CR alone, while U+0085, U+2028 and U+2029 are spaces here.

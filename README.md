@@ -132,6 +132,9 @@ These would give a wrong figure in silence, so they're refused as bad data:
 - **An invisible character in an id,** which could hide a repeated policy. That's any that Unicode
   calls default ignorable, such as a zero-width space, or a byte-order mark where two exports were
   joined. One byte-order mark at the start of a file is fine.
+- **A heading that's nearly right,** such as `Policy_Year` in a table. That's one that differs from a
+  column of that file only by capitals or invisible characters. A misspelled one, such as
+  `policy year`, is still ignored.
 
 NOTES.md has the other conventions.
 

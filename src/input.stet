@@ -10,6 +10,7 @@ pub type Problem =
   | not_csv(csv.ErrorKind)
   | ditto_mark
   | missing_column(Text)
+  | near_miss(heading: Text, column: Text)
   | bad_date(column: Text, cell: Text)
   | blank_id
   | invisible_in_id(Char)
@@ -33,6 +34,7 @@ pub fn Problem.message(self) -> Text {
     :not_csv(kind) => "{kind.message()}"
     :ditto_mark => "a quote looks like a ditto mark, and would hide rows inside one cell"
     :missing_column(name) => "the header has no column called {name}"
+    :near_miss(heading, column) => "the heading \"{heading}\" has to be just {column}, in lower case with no invisible characters"
     :bad_date(column, cell) => "{column} needs a real date, as YYYY-MM-DD, but has \"{cell}\""
     :blank_id => "the policy has no id"
     :invisible_in_id(c) => "the id has an invisible character, {code_point(c)}"
@@ -63,16 +65,19 @@ pub fn cell(row: csv.Reader, column: Str) -> Str {
 }
 
 // Each of `columns` is required, even if its cells may be blank. Otherwise a misspelled "lapse"
-// would leave every policy in force.
-pub fn each_row(file: [u8], columns: [Str], handle: fn(csv.Reader) fails Problem) {
+// would leave every policy in force. Any other column that `handle` reads has to be in `optional`.
+pub fn each_row(
+  file: [u8],
+  columns: [Str],
+  optional: [Str] = [],
+  handle: fn(csv.Reader) fails Problem,
+) {
   text = decode(file)
   var rows = csv.named_reader(text, ',') catch e { fail not_csv(e) }
   check_cells(rows.names) catch problem { fail BadLine { line: rows.line, problem } }
   rows.rename_columns(name => unicode.trim(name)) catch e { fail not_csv(e) }
-  for column in columns {
-    if not rows.names.has(column) {
-      fail BadLine { line: rows.line, problem: :missing_column(column) }
-    }
+  check_columns(rows.names, columns, optional) catch problem {
+    fail BadLine { line: rows.line, problem }
   }
 
   while (rows.next() catch e { fail not_csv(e) }) {
@@ -83,6 +88,25 @@ pub fn each_row(file: [u8], columns: [Str], handle: fn(csv.Reader) fails Problem
       fail BadLine { line: rows.line, problem }
     }
   }
+}
+
+fn check_columns(headings: [Text], required: [Str], optional: [Str]) {
+  for column in required {
+    if not headings.has(column) { fail Problem.missing_column(column) }
+  }
+
+  for heading in headings {
+    meant = plain_form(heading)
+    if meant != heading and (required.has(meant) or optional.has(meant)) {
+      fail Problem.near_miss(heading, meant)
+    }
+  }
+}
+
+// Trimming comes after the invisible characters are gone, since one can stand outside a space.
+fn plain_form(heading: Str) -> Text {
+  visible = unicode.split_where(heading, unicode.is_default_ignorable).join("")
+  unicode.lower(unicode.trim(visible))
 }
 
 // The cells must be as they're written, since trimming takes away a line break at the start.

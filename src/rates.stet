@@ -29,7 +29,7 @@ pub fn RateTable.rate_days(self, group: Group, days: Int) -> RateDays? {
 
 pub fn read_table(table_csv: [u8]) -> RateTable {
   var rate_table = RateTable {}, seen = Set<(Text, Text)>()
-  each_row(table_csv, ["age", "rate"], row => {
+  each_row(table_csv, ["age", "rate"], optional: ["policy_year"], row => {
     age = parse_age(cell(row, "age"))
     policy_year =
       parse_policy_year(if row.names.has("policy_year") { cell(row, "policy_year") } else { "" })
