@@ -834,3 +834,13 @@ test "a heading that's nearly lapse can't leave a policy in force" with scenario
     expect run_command(study_of_2023) == refused(1, "policies.csv:1: {near_miss("Lapse", "lapse")}")
   })
 }
+
+test "a mainframe's line endings can't leave a file with no rows" with scenarios {
+  with_policy_a(() => {
+    write_file("claims.csv", "policy,date,note\u{85}A,2023-02-01,x\u{85}A,2023-03-01,y\u{85}")
+    expect run_command(study_of_2023) == refused(
+      1,
+      "claims.csv:1: the header has U+0085, a control character or an unknown line ending",
+    )
+  })
+}
