@@ -231,3 +231,67 @@ test "any other column is ignored, even a misspelled one or another file's" (
   lines = file.with_column(position, index => if index == 0 { heading } else { "1" })
   check(file, lines.join("\n"), none)
 }
+
+// Any control character but a tab, CR or LF, or one of Unicode's line and paragraph separators.
+type ControlCode = u32 where it is 0..=8 | 0xb | 0xc | 0xe..=0x1f | 0x7f..=0x9f | 0x2028 | 0x2029
+
+fn control(code: ControlCode) -> Char { Char.of(code) else panic("it's a character") }
+
+fn control_refusal(line: Int, c: Char) -> Text {
+  "{line}: the header has {code_of(c)}, a control character or an unknown line ending"
+}
+
+// Read as a header, such a file may also lack a column, repeat one or have a quote out of place.
+test "no row is lost to lines that end in a control character, which is named" (
+  file: File,
+  ending: ControlCode,
+  position: u8,
+  is_quoted: Bool,
+  notes_repeat: Bool,
+  is_on_line_2: Bool,
+) with scenarios {
+  lines = file.with_column(position, index => {
+    note: Text = if notes_repeat { "note" } else { "note {index}" }
+    if is_quoted { "\"{note}\"" } else { note }
+  })
+
+  start = if is_on_line_2 { "\u{feff}\r\n" } else { "" }
+  text = start + lines.map(line => "{line}{control(ending)}").join("")
+  check(file, text, control_refusal(if is_on_line_2 { 2 } else { 1 }, control(ending)))
+}
+
+test "the first control character in a header is named, even at the edge of a heading" (
+  file: File,
+  first: ControlCode,
+  last: ControlCode,
+  position: u8,
+) with scenarios {
+  var lines = file.lines()
+  lines[0].insert(Int(position) % (lines[0].size + 1), "{control(first)}")
+  lines[0].push_char(control(last))
+  check(file, lines.join("\n"), control_refusal(1, control(first)))
+}
+
+test "a control character is refused on any line of the header, and ignored in a later note" (
+  file: File,
+  code: ControlCode,
+  position: u8,
+  marked: u8,
+) with scenarios {
+  row = Int(marked) % 4
+  lines = file.with_column(position, index => {
+    if index == row { "\"a\t\r\nb{control(code)}\"" } else { "\"a\t\r\nb\"" }
+  })
+
+  check(file, lines.join("\n"), if row == 0 { control_refusal(1, control(code)) } else { none })
+}
+
+test "every such character is refused in a header" with scenarios {
+  code = each(List.filled_by(0x3000, n => u32(n)).filter_map(n => ControlCode.of(n)))
+  lines = File.claims.with_column(2, _ => "{control(code)}")
+  check(:claims, lines.join("\n"), control_refusal(1, control(code)))
+}
+
+test "a file whose lines end in CR is refused for that, whatever its rows hold" with scenarios {
+  check(:claims, "policy,date,note\rA,2023-02-01,\u{85}\r", "1: a CR isn't followed by an LF")
+}
