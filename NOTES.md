@@ -63,6 +63,9 @@ These were open questions. Only the first three change with `--deaths`.
 - A heading that isn't a column read from its file, but would be in lower case and without invisible
   characters or the spaces then around it, is bad data, and the message names that column. A missing
   required column is reported first, so "Lapse" with no "lapse" beside it is reported as that.
+- A header that holds U+0085, U+2028, U+2029 or any control character but a tab, CR or LF is bad data,
+  even at the edge of a heading. The first is named, ahead of any column that's missing. Later rows
+  may hold them.
 - A cell or a heading that holds both a comma and a line break, and begins with one of them, is bad
   data, on the line where its row begins. Spaces before it don't count. A line break is CR or LF, even
   a CR alone, while U+0085, U+2028 and U+2029 are spaces here.

@@ -135,6 +135,8 @@ These would give a wrong figure in silence, so they're refused as bad data:
 - **A heading that's nearly right,** such as `Policy_Year` in a table. That's one that differs from a
   column of that file only by capitals or invisible characters. A misspelled one, such as
   `policy year`, is still ignored.
+- **Other line endings.** Lines end in LF or CR LF. A header can't hold U+0085, which a mainframe
+  uses, U+2028, U+2029 or any control character but a tab, CR or LF.
 
 NOTES.md has the other conventions.
 

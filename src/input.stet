@@ -9,6 +9,7 @@ pub type Problem =
   | not_utf8
   | not_csv(csv.ErrorKind)
   | ditto_mark
+  | control_in_header(Char)
   | missing_column(Text)
   | near_miss(heading: Text, column: Text)
   | bad_date(column: Text, cell: Text)
@@ -33,6 +34,8 @@ pub fn Problem.message(self) -> Text {
     :not_utf8 => "the line isn't UTF-8"
     :not_csv(kind) => "{kind.message()}"
     :ditto_mark => "a quote looks like a ditto mark, and would hide rows inside one cell"
+    :control_in_header(c) =>
+      "the header has {code_point(c)}, a control character or an unknown line ending"
     :missing_column(name) => "the header has no column called {name}"
     :near_miss(heading, column) => "the heading \"{heading}\" has to be just {column}, in lower case with no invisible characters"
     :bad_date(column, cell) => "{column} needs a real date, as YYYY-MM-DD, but has \"{cell}\""
@@ -72,10 +75,7 @@ pub fn each_row(
   optional: [Str] = [],
   handle: fn(csv.Reader) fails Problem,
 ) {
-  text = decode(file)
-  var rows = csv.named_reader(text, ',') catch e { fail not_csv(e) }
-  check_cells(rows.names) catch problem { fail BadLine { line: rows.line, problem } }
-  rows.rename_columns(name => unicode.trim(name)) catch e { fail not_csv(e) }
+  var rows = read_header(decode(file))
   check_columns(rows.names, columns, optional) catch problem {
     fail BadLine { line: rows.line, problem }
   }
@@ -89,6 +89,41 @@ pub fn each_row(
     }
   }
 }
+
+// Returns a reader whose headings are trimmed. They're checked first, since trimming takes away
+// line breaks and some control characters.
+fn read_header(text: Str) -> csv.Reader {
+  check_first_line(text)
+  var rows = csv.named_reader(text, ',') catch e { fail not_csv(e) }
+  {
+    for heading in rows.names { check_controls(heading) }
+    check_cells(rows.names)
+  } catch problem {
+    fail BadLine { line: rows.line, problem }
+  }
+
+  rows.rename_columns(name => unicode.trim(name)) catch e { fail not_csv(e) }
+  rows
+}
+
+// A file with unknown line endings is all one line. The CSV reader would often refuse that for a
+// repeated heading or a stray quote, which doesn't tell the user what's wrong.
+fn check_first_line(text: Str) {
+  (blank_lines, rest) = unicode.split_prefix_where(text.trim_prefix("\u{feff}"), is_line_break)
+  (first_line, _) = unicode.split_prefix_where(rest, c => not is_line_break(c))
+  check_controls(first_line) catch problem {
+    fail BadLine { line: blank_lines.count("\n") + 1, problem }
+  }
+}
+
+fn check_controls(header_text: Str) {
+  for c in header_text.chars {
+    is_control = unicode.category(c) is :control | :line_separator | :paragraph_separator
+    if is_control and c != '\t' and not is_line_break(c) { fail Problem.control_in_header(c) }
+  }
+}
+
+fn is_line_break(c: Char) -> Bool { c is '\r' | '\n' }
 
 fn check_columns(headings: [Text], required: [Str], optional: [Str]) {
   for column in required {
@@ -109,7 +144,6 @@ fn plain_form(heading: Str) -> Text {
   unicode.lower(unicode.trim(visible))
 }
 
-// The cells must be as they're written, since trimming takes away a line break at the start.
 fn check_cells(cells: [Text]) {
   if cells.any(text => hides_rows(text)) { fail Problem.ditto_mark }
 }
@@ -117,8 +151,11 @@ fn check_cells(cells: [Text]) {
 // CSV reads everything between two lone quotes as one cell. That begins with whatever ended the
 // first quote's own cell, which is a comma or a line break.
 fn hides_rows(text: Str) -> Bool {
-  first = text.chars.first_where(c => c is '\r' | '\n' or not c.is_space())
-  first is some(',' | '\r' | '\n') and text.has(',') and (text.has('\r') or text.has('\n'))
+  first = text.chars.first_where(c => is_line_break(c) or not c.is_space())
+  first is some(c)
+    and (c == ',' or is_line_break(c))
+    and text.has(',')
+    and text.chars.any(is_line_break)
 }
 
 fn decode(file: [u8]) -> Str {
