@@ -844,3 +844,38 @@ test "a mainframe's line endings can't leave a file with no rows" with scenarios
     )
   })
 }
+
+test "odd headings, ids and notes that hide nothing are still read" with scenarios {
+  policies = [
+    "\u{feff}policy,birth,start, lapse ,reinstatement,\"sum\nassured\",Policy_Year,Date",
+    "Zoë 1,1980-06-15,2020-03-10,,,5000,3,x\n",
+  ]
+
+  claims = [
+    "policy,date,note,Note",
+    "Zoë 1,2023-02-01,\"1 High St,\nLeeds\",\"\"\"\"",
+    "Zoë 1,2023-03-01,\"\nsee file\",\", and\"",
+    "Zoë 1,2023-07-01,a\u{200b}b,c\u{85}d",
+    "Zoë 1,2023-08-01,\"\"\"\",",
+  ]
+
+  expected = """
+    Study from 2023-01-01 to 2023-12-31, by age last birthday.
+    In a common year, 29 February falls on 28 February.
+    A year is 365.25 days, and a rate is claims per year.
+
+      age  days   years  claims      rate
+       42   165  0.4517       2  4.427273
+       43   200  0.5476       2  3.652500
+    total   365  0.9993       4  4.002740
+
+    Claims: 4 counted, 0 not covered, 0 outside the study
+
+    """
+
+  scenarios.run(main, autostart: false, () => {
+    write_file("policies.csv", policies.join("\n"))
+    write_file("claims.csv", claims.join("\n"))
+    expect run_command("{study_of_2023} --by age") == CommandResult { stdout: expected }
+  })
+}
