@@ -69,8 +69,9 @@ fn read_id(row: csv.Reader) -> Str {
   claim succeeds == is_all_visible(cell(row, "policy"))
   claim if succeeds { result == cell(row, "policy") }
 
+  // No ASCII character is invisible, and skipping the lookup for those is much quicker.
   id = cell(row, "policy")
-  if id.chars.first_where(c => unicode.is_default_ignorable(c)) is some(invisible) {
+  if id.chars.first_where(c => c > '~' and unicode.is_default_ignorable(c)) is some(invisible) {
     fail Problem.invisible_in_id(invisible)
   }
 

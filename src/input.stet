@@ -151,6 +151,8 @@ fn check_cells(cells: [Text]) {
 // CSV reads everything between two lone quotes as one cell. That begins with whatever ended the
 // first quote's own cell, which is a comma or a line break.
 fn hides_rows(text: Str) -> Bool {
+  // This runs on every cell, and most are settled by their first byte.
+  if text.get(0) is none | some('-'..='~') { return false }
   first = text.chars.first_where(c => is_line_break(c) or not c.is_space())
   first is some(c)
     and (c == ',' or is_line_break(c))
