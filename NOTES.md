@@ -1,7 +1,15 @@
 # Notes
 
 ## Open questions
-None.
+1. Should a cell that's only a line break be refused too? Ditto marks can still hide a row if they end
+   one row and begin the next, and other marks on both rows pair up to give the right number of cells.
+   No cell then has both a comma and a line break, so this file is valid, and has 1 claim and not 2.
+
+   ```text
+   a,b,policy,date,c,d,e
+   x,x,A,2023-02-01,",","
+   ",",A,2023-02-02,x,x,"
+   ```
 
 ## Rules that must always hold
 1. A policy's slices add up to exactly its covered days inside the study. No day is lost, no day is
@@ -22,6 +30,9 @@ None.
     is the same however the rows are split.
 11. A missing rate is never taken as zero.
 12. A day of grace, and a claim on it, count in the group that applied on that date.
+13. No row is lost or counted twice, and no column is passed over, without a refusal, because of ditto
+    marks, an invisible character, a heading's capitals or unknown line endings. Open question 1 has
+    the one known exception.
 
 ## Other rules
 ### Settled by the owner

@@ -128,7 +128,7 @@ has neither, the study is refused. A rate is from 0 to 100, with up to eight pla
 These would give a wrong figure in silence, so they're refused as bad data:
 - **Ditto marks.** CSV reads all the rows between two lone `"` marks as one cell. So no cell or
   heading may hold both a comma and a line break and, spaces aside, begin with one of them. Other
-  cells of several lines are fine.
+  cells of several lines are fine. NOTES.md has a rare pattern of marks that this misses.
 - **An invisible character in an id,** which could hide a repeated policy. That's any that Unicode
   calls default ignorable, such as a zero-width space, or a byte-order mark where two exports were
   joined. One byte-order mark at the start of a file is fine.
@@ -151,8 +151,8 @@ Proved, for every history, study window, convention, number of days of grace and
 - **Cover with a death.** The days before it are covered as they would have been, and no later day is
   covered or in a slice. Its own day is covered unless the policy is still lapsed from an earlier date,
   and has run out of grace.
-- **Ids.** An id is read as it stands in its trimmed cell, unless it has an invisible character, and
-  then it's refused. No policy in a study has such an id.
+- **Ids.** No policy in a study has an id with an invisible character, going by the list in Stet's
+  Unicode library. The check on an id refuses just those that have one.
 - **A claim's policy.** Given an id and a date, the claim goes to the policy with that id and to no
   other. It's refused if there's no such policy, or if the date is before the birth. With `--deaths`,
   it's also refused if the policy already has a death, or if the date is before the start or a
@@ -189,6 +189,8 @@ a lapse on the day of a reinstatement, is only tested.
 Also only tested:
 - Reading the options, and passing them on to the study.
 - Splitting the CSV, and finding and trimming each cell.
+- Refusing ditto marks, headings that are nearly right and control characters in a header.
+- That a claim's id is checked for invisible characters too, and that the first one is named.
 - That a well-written date is never refused, and that every row becomes one policy under its id or
   one claim on its date.
 - Reading and checking a table of rates, and choosing its row for an age and policy year.
@@ -200,4 +202,5 @@ The tests compare every line of the report and of a trace with a day-by-day mode
 and order of `--by`, under all the conventions, with and without deaths, grace and a table, and at
 ages past 100. They also check the total and the claim counts of a million policies against a separate
 calculation: in a plain study, with grace, and with deaths and a table. And they check that a policy
-with very many lapses and claims finishes in time.
+with very many lapses and claims finishes in time. Others write each file with drawn quotes, headings,
+invisible characters and line endings, and expect either the same figures or an exact refusal.
