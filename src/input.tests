@@ -80,7 +80,8 @@ table Piece      | text: Str | is_space: Bool | is_break: Bool {
   space          | " "       | true           | false
   tab            | "\t"      | true           | false
   no_break_space | "\u{a0}"  | true           | false
-  letter         | "é"       | false          | false
+  letter         | "x"       | false          | false
+  accented       | "é"       | false          | false
   quote          | "\"\""    | false          | false
 }
 
