@@ -128,7 +128,8 @@ has neither, the study is refused. A rate is from 0 to 100, with up to eight pla
 These would give a wrong figure in silence, so they're refused as bad data:
 - **Ditto marks.** CSV reads all the rows between two lone `"` marks as one cell. So no cell or
   heading may hold both a comma and a line break and, spaces aside, begin with one of them. Other
-  cells of several lines are fine. NOTES.md has a rare pattern of marks that this misses.
+  cells of several lines are fine. As a known limit, this misses marks that end one row and begin the
+  next, if other marks on both rows pair up to give the right number of cells.
 - **An invisible character in an id,** which could hide a repeated policy. That's any that Unicode
   calls default ignorable, such as a zero-width space, or a byte-order mark where two exports were
   joined. One byte-order mark at the start of a file is fine.
