@@ -1,5 +1,6 @@
 // These tests run the real main on a simulated machine.
 import server/scenarios { CommandResult, run_command, start_command, write_file }
+import ./end_to_end/runs { refused }
 
 const sample_policies: [u8] = embed "../sample/policies.csv"
 const sample_claims: [u8] = embed "../sample/claims.csv"
@@ -13,73 +14,6 @@ fn with_sample(scene: fn()) {
     write_file("policies.csv", sample_policies)
     write_file("claims.csv", sample_claims)
     scene()
-  })
-}
-
-fn refused(exit_code: Int, message: Str) -> CommandResult {
-  CommandResult { exit_code, stderr: "exposure: {message}\n" }
-}
-
-test "the report has a row for each age and policy year" with scenarios {
-  expected = """
-    Study from 2023-01-01 to 2024-12-31, by age last birthday.
-    In a common year, 29 February falls on 28 February.
-    A year is 365.25 days, and a rate is claims per year.
-
-      age  policy_year  days   years  claims      rate
-       41            1   302  0.8268       0  0.000000
-       42            1    63  0.1725       1  5.797619
-       42            2    58  0.1588       0  0.000000
-       42            3    68  0.1862       0  0.000000
-       42            4    97  0.2656       0  0.000000
-       43            2    94  0.2574       1  3.885638
-       43            3   181  0.4956       0  0.000000
-       43            4   269  0.7365       1  1.357807
-       43            5    97  0.2656       0  0.000000
-       44            3   185  0.5065       0  0.000000
-       44            4    30  0.0821       0  0.000000
-       44            5   200  0.5476       0  0.000000
-    total               1644  4.5010       3  0.666515
-
-    Claims: 3 counted, 1 not covered, 1 outside the study
-
-    """
-
-  with_sample(() => {
-    expect run_command(sample_study) == CommandResult { stdout: expected }
-  })
-}
-
-test "the options choose the conventions and the columns" with scenarios {
-  expected = """
-    Study from 2023-01-01 to 2024-12-31, by age next birthday.
-    In a common year, 29 February falls on 1 March.
-    A year is 365.25 days, and a rate is claims per year.
-
-    calendar_year  age  days   years  claims      rate
-             2023   42   302  0.8268       0  0.000000
-             2023   43   256  0.7009       2  2.853516
-             2023   44   415  1.1362       1  0.880120
-             2024   43    31  0.0849       0  0.000000
-             2024   44   225  0.6160       0  0.000000
-             2024   45   415  1.1362       0  0.000000
-            total       1644  4.5010       3  0.666515
-
-    Claims: 3 counted, 1 not covered, 1 outside the study
-
-    """
-
-  with_sample(() => {
-    options = "--age next --leap-day mar1 --by calendar-year --by age --by age"
-    expect run_command("{sample_study} {options}") == CommandResult { stdout: expected }
-  })
-}
-
-test "a study with no exposure has no rate" with scenarios {
-  with_sample(() => {
-    result = run_command("policies.csv claims.csv --from 2000-01-01 --to 2000-01-01")
-    expect result.exit_code == 0
-    expect result.stdout.contains("\ntotal                  0  0.0000       0     -\n")
   })
 }
 
@@ -130,28 +64,6 @@ test "a trace needs a policy that exists, and no --by" with scenarios {
       == refused(2, `there's no policy "P9" in policies.csv`)
     expect run_command("{sample_study} --trace P1 --by age")
       == refused(2, "--trace shows every slice, so it doesn't take --by (see --help)")
-  })
-}
-
-test "bad data is refused with its file and line, and prints no figures" with scenarios {
-  with_sample(() => {
-    write_file("claims.csv", "policy,date\nP1,2023-01-01\nP9,2023-01-01\n")
-    expect run_command(sample_study)
-      == refused(1, `claims.csv:3: policy "P9" isn't in the file of policies`)
-    write_file("policies.csv", "policy,birth,start\n")
-    expect run_command(sample_study)
-      == refused(1, "policies.csv:1: the header has no column called lapse")
-  })
-}
-
-test "a trace is refused for bad data about any other policy" with scenarios {
-  with_sample(() => {
-    write_file("claims.csv", concat([sample_claims, "P3,2023-02-29\n"]))
-    expect run_command("{sample_study} --trace P1")
-      == refused(1, `claims.csv:7: date needs a real date, as YYYY-MM-DD, but has "2023-02-29"`)
-    write_file("policies.csv", concat([sample_policies, "P4,2001-01-01,2000-01-01,,\n"]))
-    expect run_command("{sample_study} --trace P1")
-      == refused(1, "policies.csv:5: the policy starts before the birth")
   })
 }
 
@@ -248,33 +160,6 @@ test "with --deaths, each claim ends its policy's cover" with scenarios {
     write_file("policies.csv", policies)
     write_file("claims.csv", claims)
     expect run_command("{study_of_2023} --deaths --by age") == CommandResult { stdout: expected }
-  })
-}
-
-test "a second death is refused with its line" with scenarios {
-  scenarios.run(main, autostart: false, () => {
-    write_file(
-      "policies.csv",
-      "policy,birth,start,lapse,reinstatement\nA,1950-01-01,2015-01-01,,\n",
-    )
-    write_file("claims.csv", "policy,date\nA,2023-03-01\nA,2023-03-01\n")
-    expect run_command("{study_of_2023} --deaths")
-      == refused(1, "claims.csv:3: the policy already has a death, on 2023-03-01")
-  })
-}
-
-test "a death before a reinstatement is refused, even outside the study" with scenarios {
-  policies = """
-    policy,birth,start,lapse,reinstatement
-    A,1950-01-01,2015-01-01,,
-    B,1950-01-01,2015-01-01,2020-01-01,2020-06-01
-    """
-
-  scenarios.run(main, autostart: false, () => {
-    write_file("policies.csv", policies)
-    write_file("claims.csv", "policy,date\nA,2023-03-01\nB,2020-05-31\n")
-    expect run_command("{study_of_2023} --deaths")
-      == refused(1, "claims.csv:3: the death is before a reinstatement, on 2020-06-01")
   })
 }
 
@@ -382,27 +267,6 @@ test "a missing rate is refused, with the lowest age and policy year" with scena
     write_file("rates.csv", "age,policy_year,rate\n40,1,0.001\n41,,0.002\n")
     expect run_command("{study_of_2023} --expected rates.csv --by calendar-year")
       == refused(1, "rates.csv: no rate for age 40, policy year 2")
-  })
-}
-
-test "a repeated rate is refused, even if the study doesn't need it" with scenarios {
-  rates = """
-    age,policy_year,rate
-    40,,0.001
-    90,1,0.1
-    90,,0.2
-    90,1,0.1
-    """
-
-  scenarios.run(main, autostart: false, () => {
-    write_file(
-      "policies.csv",
-      "policy,birth,start,lapse,reinstatement\nA,1983-01-01,2022-07-01,,\n",
-    )
-    write_file("claims.csv", "policy,date\n")
-    write_file("rates.csv", rates)
-    expect run_command("{study_of_2023} --expected rates.csv")
-      == refused(1, "rates.csv:5: age 90, policy year 1 is on an earlier line too")
   })
 }
 
@@ -689,14 +553,6 @@ test "a day of grace needs a rate" with scenarios {
     write_file("rates.csv", "age,rate\n39,0.001\n")
     expect run_command("{study_of_2023} --expected rates.csv --grace 30 {each("", "--trace A")}")
       == refused(1, "rates.csv: no rate for age 40, policy year 4")
-  })
-}
-
-test "a death on a day of grace is still refused if it's before a reinstatement" with scenarios {
-  with_sample(() => {
-    write_file("claims.csv", "policy,date\nP2,2023-04-10\n")
-    expect run_command("{sample_study} --deaths --grace {each(30, 365)}")
-      == refused(1, "claims.csv:2: the death is before a reinstatement, on 2023-07-01")
   })
 }
 
