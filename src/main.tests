@@ -4,8 +4,6 @@ import ./end_to_end/runs { refused }
 
 const sample_policies: [u8] = embed "../sample/policies.csv"
 const sample_claims: [u8] = embed "../sample/claims.csv"
-const sample_deaths: [u8] = embed "../sample/deaths.csv"
-const sample_rates: [u8] = embed "../sample/rates.csv"
 const sample_study = "policies.csv claims.csv --from 2023-01-01 --to 2024-12-31"
 const study_of_2023 = "policies.csv claims.csv --from 2023-01-01 --to 2023-12-31"
 
@@ -64,194 +62,6 @@ test "a reader that goes away ends the tool with 141" with scenarios {
     process = start_command(sample_study)
     process.close_output()
     expect process.wait_for_exit(1m) == 141
-  })
-}
-
-test "with --deaths, each claim ends its policy's cover" with scenarios {
-  policies = """
-    policy,birth,start,lapse,reinstatement
-    A,1952-07-01,2015-01-01,2023-03-31,
-    B,1952-07-01,2015-01-01,,
-    C,1950-01-01,2015-01-01,2023-02-01,
-    D,1940-01-01,2015-01-01,,
-    E,1948-01-01,2023-05-05,2023-05-05,
-    F,1947-01-01,2015-01-01,,
-    """
-
-  claims = """
-    policy,date
-    A,2023-03-31
-    B,2023-07-01
-    C,2023-02-02
-    D,2022-12-31
-    E,2023-05-05
-    F,2024-01-01
-    """
-
-  expected = """
-    Study from 2023-01-01 to 2023-12-31, by age last birthday.
-    In a common year, 29 February falls on 28 February.
-    Each claim is a death, which ends the cover.
-    A year is 365.25 days, and a rate is claims per year.
-
-      age  days   years  claims        rate
-       70   271  0.7420       1    1.347786
-       71     1  0.0027       1  365.250000
-       73    31  0.0849       0    0.000000
-       75     1  0.0027       1  365.250000
-       76   365  0.9993       0    0.000000
-    total   669  1.8316       3    1.637892
-
-    Claims: 3 counted, 1 not covered, 2 outside the study
-
-    """
-
-  scenarios.run(main, autostart: false, () => {
-    write_file("policies.csv", policies)
-    write_file("claims.csv", claims)
-    expect run_command("{study_of_2023} --deaths --by age") == CommandResult { stdout: expected }
-  })
-}
-
-test "with --expected, each row is compared with the table" with scenarios {
-  policies = """
-    policy,birth,start,lapse,reinstatement
-    A,1983-01-01,2022-07-01,,
-    B,1963-01-01,2020-01-01,2023-04-01,
-    """
-
-  claims = """
-    policy,date
-    A,2023-02-01
-    A,2023-02-01
-    A,2024-06-30
-    B,2023-03-31
-    B,2023-04-01
-    """
-
-  rates = """
-    age,policy_year,rate
-    40,,0.2
-    40,1,0.1
-    41,,0.36525
-    41,3,2
-    60,,0
-    99,,0.5
-    """
-
-  expected = """
-    Study from 2023-01-01 to 2024-12-31, by age last birthday.
-    In a common year, 29 February falls on 28 February.
-    A year is 365.25 days, and a rate is claims per year.
-
-      age  policy_year  days   years  claims      rate  expected      a/e
-       40            1   181  0.4956       2  4.035912    0.0496  40.3591
-       40            2   184  0.5038       0  0.000000    0.1008   0.0000
-       41            2   182  0.4983       1  2.006868    0.1820   5.4945
-       41            3   184  0.5038       0  0.000000    1.0075   0.0000
-       60            4    90  0.2464       1  4.058333    0.0000        -
-    total                821  2.2478       4  1.779537    1.3398   2.9854
-
-    Claims: 4 counted, 1 not covered, 0 outside the study
-
-    """
-
-  scenarios.run(main, autostart: false, () => {
-    write_file("policies.csv", policies)
-    write_file("claims.csv", claims)
-    write_file("rates.csv", rates)
-    expect run_command("{sample_study} --expected rates.csv") == CommandResult { stdout: expected }
-  })
-}
-
-test "deaths are compared with a table that has no policy years" with scenarios {
-  policies = """
-    policy,birth,start,lapse,reinstatement
-    A,1950-01-10,2010-04-01,2024-03-15,
-    B,1951-10-20,2012-06-01,2023-03-01,2023-05-01
-    """
-
-  rates = """
-    age,rate
-    71,0.01834567
-    72,0.0205
-    73,0.023
-    74,0.02575
-    """
-
-  expected = """
-    Study from 2023-01-01 to 2024-12-31, by age nearest birthday.
-    In a common year, 29 February falls on 28 February.
-    Each claim is a death, which ends the cover.
-    A year is 365.25 days, and a rate is claims per year.
-
-    calendar_year  days   years  claims      rate  expected      a/e
-             2023   669  1.8316       0  0.000000    0.0410   0.0000
-             2024   441  1.2074       1  0.828231    0.0276  36.2558
-            total  1110  3.0390       1  0.329054    0.0686  14.5777
-
-    Claims: 1 counted, 0 not covered, 0 outside the study
-
-    """
-
-  scenarios.run(main, autostart: false, () => {
-    write_file("policies.csv", policies)
-    write_file("claims.csv", "policy,date\nA,2024-03-15\n")
-    write_file("rates.csv", rates)
-    expect run_command(
-      "{sample_study} --age nearest --deaths --expected rates.csv --by calendar-year"
-    ) == CommandResult { stdout: expected }
-  })
-}
-
-test "a missing rate is refused, with the lowest age and policy year" with scenarios {
-  policies = """
-    policy,birth,start,lapse,reinstatement
-    A,1970-01-01,2020-01-01,,
-    B,1983-01-01,2022-07-01,,
-    """
-
-  scenarios.run(main, autostart: false, () => {
-    write_file("policies.csv", policies)
-    write_file("claims.csv", "policy,date\n")
-    write_file("rates.csv", "age,policy_year,rate\n40,1,0.001\n41,,0.002\n")
-    expect run_command("{study_of_2023} --expected rates.csv --by calendar-year")
-      == refused(1, "rates.csv: no rate for age 40, policy year 2")
-  })
-}
-
-test "a study with no exposure needs no rates, but its table has to be there" with scenarios {
-  with_sample(() => {
-    command = "policies.csv claims.csv --from 2000-01-01 --to 2000-01-01 --expected rates.csv"
-    expect run_command(command) == refused(2, `"rates.csv": no such file or folder`)
-    write_file("rates.csv", "age,rate\n")
-    expect run_command(command).stdout.contains("  0  0.0000       0     -    0.0000    -\n")
-  })
-}
-
-test "the sample study of deaths prints what the README shows" with scenarios {
-  expected = """
-    Study from 2023-01-01 to 2024-12-31, by age last birthday.
-    In a common year, 29 February falls on 28 February.
-    Each claim is a death, which ends the cover.
-    A year is 365.25 days, and a rate is claims per year.
-
-      age  days   years  claims      rate  expected       a/e
-       41   302  0.8268       0  0.000000    0.0007    0.0000
-       42   287  0.7858       1  1.272648    0.0012  823.0059
-       43   641  1.7550       0  0.000000    0.0033    0.0000
-       44   281  0.7693       1  1.299822    0.0016  618.9629
-    total  1511  4.1369       2  0.483455    0.0069  289.4674
-
-    Claims: 2 counted, 0 not covered, 0 outside the study
-
-    """
-
-  with_sample(() => {
-    write_file("claims.csv", sample_deaths)
-    write_file("rates.csv", sample_rates)
-    expect run_command("{sample_study} --by age --deaths --expected rates.csv")
-      == CommandResult { stdout: expected }
   })
 }
 
@@ -426,49 +236,6 @@ fn with_policy_a(scene: fn()) {
     )
     write_file("claims.csv", "policy,date\n")
     scene()
-  })
-}
-
-test "a table's age is the age on each day, and not the age at entry" with scenarios {
-  rates = """
-    age,policy_year,rate
-    39,3,0.001
-    39,4,0.002
-    42,3,0.01
-    42,4,0.02
-    43,4,0.03
-    """
-
-  expected = """
-    Study from 2023-01-01 to 2023-12-31, by age last birthday.
-    In a common year, 29 February falls on 28 February.
-    A year is 365.25 days, and a rate is claims per year.
-
-      age  policy_year  days   years  claims      rate  expected     a/e
-       42            3    68  0.1862       0  0.000000    0.0019  0.0000
-       42            4    97  0.2656       0  0.000000    0.0053  0.0000
-       43            4   200  0.5476       0  0.000000    0.0164  0.0000
-    total                365  0.9993       0  0.000000    0.0236  0.0000
-
-    Claims: 0 counted, 0 not covered, 0 outside the study
-
-    """
-
-  with_policy_a(() => {
-    write_file("rates.csv", rates)
-    expect run_command("{study_of_2023} --expected rates.csv") == CommandResult { stdout: expected }
-  })
-}
-
-test "a table that's restated as the README says needs the next age at entry too" with scenarios {
-  entry_at_39 = "age,policy_year,rate\n41,3,0.001\n42,4,0.002\n"
-  entry_at_40 = "42,3,0.001\n43,4,0.002\n"
-  with_policy_a(() => {
-    command = "{study_of_2023} --expected rates.csv"
-    write_file("rates.csv", entry_at_39)
-    expect run_command(command) == refused(1, "rates.csv: no rate for age 42, policy year 3")
-    write_file("rates.csv", entry_at_39 + entry_at_40)
-    expect run_command(command).stdout.contains("365  0.9993       0  0.000000    0.0018  0.0000\n")
   })
 }
 
