@@ -1,7 +1,10 @@
-// Changes how each of the three files is written, and checks that the command either prints the
-// same figures or refuses the file.
+// Files that are oddly written. The command has to print the same figures or refuse the file. Each
+// topic begins with plain examples, and then draws changes to all three files.
 import system
-import server/scenarios { CommandResult, run_command, write_file }
+import server/scenarios { run_command, write_file }
+import ./end_to_end/runs {
+  Files, policy_a, printed, refused, sample, study_of_2023, study_of_two_years,
+}
 import ./main
 
 // Every row and column makes a difference to the figures.
@@ -43,14 +46,103 @@ fn check(file: File, text: Str, refusal: Str?) {
       expect before.exit_code == 0
       write_file(file.name, text)
       expect run_command(command) == match refusal {
-        some(reason) => CommandResult { exit_code: 1, stderr: "exposure: {file.name}:{reason}\n" }
+        some(reason) => refused(1, "{file.name}:{reason}")
         none => before
       }
     }
   })
 }
 
+test "odd headings, ids and notes that hide nothing are still read" with scenarios {
+  policies = [
+    "\u{feff}policy,birth,start, lapse ,reinstatement,\"sum\nassured\",Policy_Year,Date",
+    "Zoë 1,1980-06-15,2020-03-10,,,5000,3,x\n",
+  ]
+
+  claims = [
+    "policy,date,note,Note",
+    "Zoë 1,2023-02-01,\"1 High St,\nLeeds\",\"\"\"\"",
+    "Zoë 1,2023-03-01,\"\nsee file\",\", and\"",
+    "Zoë 1,2023-07-01,a\u{200b}b,c\u{85}d",
+    "Zoë 1,2023-08-01,\"\"\"\",",
+  ]
+
+  expected = """
+    Study from 2023-01-01 to 2023-12-31, by age last birthday.
+    In a common year, 29 February falls on 28 February.
+    A year is 365.25 days, and a rate is claims per year.
+
+      age  days   years  claims      rate
+       42   165  0.4517       2  4.427273
+       43   200  0.5476       2  3.652500
+    total   365  0.9993       4  4.002740
+
+    Claims: 4 counted, 0 not covered, 0 outside the study
+
+    """
+
+  files = Files { policies: policies.join("\n"), claims: claims.join("\n") }
+  expect files.run("{study_of_2023} --by age") == printed(expected)
+}
+
+// Bytes that are wrong.
+
+test "a file that isn't UTF-8 is bad data, and is refused with its line" with scenarios {
+  claims = concat([sample().claims, [0xe9], ",2023-01-01\n"])
+  expect Files { ..sample(), claims }.run(study_of_two_years)
+    == refused(1, "claims.csv:7: the line isn't UTF-8")
+}
+
+test "a file with one wrong byte is read, or refused as bad data with a line" (
+  is_in_claims: Bool,
+  position: u16,
+  new_byte: u8,
+) with scenarios {
+  name = if is_in_claims { "claims.csv" } else { "policies.csv" }
+  var damaged = copy if is_in_claims { sample().claims } else { sample().policies }
+  index = Int(position) % damaged.size
+  line = damaged[..index].count(byte => byte == '\n') + 1
+  damaged[index] = new_byte
+  files = if is_in_claims {
+    Files { ..sample(), claims: damaged }
+  } else {
+    Files { ..sample(), policies: damaged }
+  }
+
+  result = files.run(study_of_two_years)
+  if new_byte >= 0x80 {
+    expect result.stderr.starts_with("exposure: {name}:{line}: ")
+  }
+
+  if result.stderr != "" {
+    expect result.exit_code == 1 and result.stdout == ""
+    expect result.stderr.split(':').get(2)?.to_int() is not none
+  }
+}
+
+// Ditto marks.
+
 const ditto_refusal = "a quote looks like a ditto mark, and would hide rows inside one cell"
+
+test "ditto marks can't hide a claim" with scenarios {
+  claims = "policy,date,note\nA,2023-02-01,\"\nA,2023-02-02,\"\nA,2023-02-03,y\n"
+  expect Files { policies: policy_a, claims }.run(study_of_2023)
+    == refused(1, "claims.csv:2: {ditto_refusal}")
+}
+
+test "ditto marks can't hide policies, even from a trace of another" with scenarios {
+  policies = """
+    policy,branch,birth,start,lapse,reinstatement
+    A,Leeds,1980-06-15,2020-03-10,,
+    B,",1970-01-01,2020-01-01,,
+    C,York,1965-01-01,2020-01-01,,
+    D,",1960-01-01,2020-01-01,,
+
+    """
+
+  expect Files { policies: policies.replace("\n", "\r\n") }.run("{study_of_2023} --trace A")
+    == refused(1, "policies.csv:3: {ditto_refusal}")
+}
 
 table Ending | text: Str {
   lf         | "\n"
@@ -100,6 +192,16 @@ test "a cell is refused just when it has a comma and a line break, and begins wi
     and pieces.any(piece => piece.is_break)
     and pieces.first_where(piece => not piece.is_space) is some(:comma | :lf | :cr_lf | :cr)
   check(file, lines.join("\n"), if is_refused { "{row + 1}: {ditto_refusal}" } else { none })
+}
+
+// Invisible characters.
+
+test "an invisible character can't hide a repeated policy" with scenarios {
+  (id, code) = each(("\u{feff}A", "U+FEFF"), ("A\u{200b}", "U+200B"))
+  dates = ",1980-06-15,2020-03-10,,\n"
+  policies = "\u{feff}policy,birth,start,lapse,reinstatement\nA{dates}{id}{dates}"
+  expect Files { policies }.run(study_of_2023)
+    == refused(1, "policies.csv:3: the id has an invisible character, {code}")
 }
 
 // The first and last of each run of Default_Ignorable_Code_Point, in Unicode's own list.
@@ -166,6 +268,28 @@ test "an id may have the characters on each side of the invisible ones" with sce
   check(:policies, File.policies.lines().join("\n").replace("C", id), none)
 }
 
+// Headings that are nearly right.
+
+fn near_miss(heading: Str, column: Str) -> Text {
+  "the heading \"{heading}\" has to be just {column}, in lower case with no invisible characters"
+}
+
+test "a heading that's nearly policy_year can't give one year's rate to others" with scenarios {
+  command = "{study_of_2023} --expected rates.csv"
+  capitals = "age,Policy_Year,rate\n42,1,0.01\n43,1,0.03\n"
+  expect Files { policies: policy_a, rates: capitals }.run(command)
+    == refused(1, "rates.csv:1: {near_miss("Policy_Year", "policy_year")}")
+  two_marks = "\u{feff}\u{feff}policy_year,age,rate\n1,42,0.01\n1,43,0.03\n"
+  expect Files { policies: policy_a, rates: two_marks }.run(command)
+    == refused(1, "rates.csv:1: {near_miss("\u{feff}policy_year", "policy_year")}")
+}
+
+test "a heading that's nearly lapse can't leave a policy in force" with scenarios {
+  policies = "policy,birth,start,lapse,reinstatement,Lapse\nA,1980-06-15,2020-03-10,,,2023-04-01\n"
+  expect Files { policies }.run(study_of_2023)
+    == refused(1, "policies.csv:1: {near_miss("Lapse", "lapse")}")
+}
+
 fn File.columns(self) -> List<Text> { @lines()[0].split(',').map(name => "{name}") }
 
 // A way to write a heading. Each bit of `capitals` is for one letter. A stray character is always
@@ -212,8 +336,7 @@ test "no column is passed over for its heading's capitals or invisible character
   problem = if is_alone and column != "policy_year" {
     "the header has no column called {column}"
   } else {
-    shown = system.unquoted_line(heading)
-    "the heading \"{shown}\" has to be just {column}, in lower case with no invisible characters"
+    near_miss("{system.unquoted_line(heading)}", column)
   }
 
   check(file, text, "2: {problem}")
@@ -231,6 +354,14 @@ test "any other column is ignored, even a misspelled one or another file's" (
   heading = spelling.of(others[Int(choice) % others.size])
   lines = file.with_column(position, index => if index == 0 { heading } else { "1" })
   check(file, lines.join("\n"), none)
+}
+
+// Control characters and line endings.
+
+test "a mainframe's line endings can't leave a file with no rows" with scenarios {
+  claims = "policy,date,note\u{85}A,2023-02-01,x\u{85}A,2023-03-01,y\u{85}"
+  expect Files { policies: policy_a, claims }.run(study_of_2023)
+    == refused(1, "claims.csv:{control_refusal(1, '\u{85}')}")
 }
 
 // Any control character but a tab, CR or LF, or one of Unicode's line and paragraph separators.
