@@ -364,6 +364,13 @@ test "a mainframe's line endings can't leave a file with no rows" with scenarios
     == refused(1, "claims.csv:{control_refusal(1, '\u{85}')}")
 }
 
+test "a control character on a header's second line is named ahead of a missing column"
+    with scenarios {
+  claims = "\nPolicy,date,\"long\nnote\u{1f}\"\nA,2023-02-01,x\n"
+  expect Files { policies: policy_a, claims }.run(study_of_2023)
+    == refused(1, "claims.csv:{control_refusal(2, '\u{1f}')}")
+}
+
 // Any control character but a tab, CR or LF, or one of Unicode's line and paragraph separators.
 type ControlCode = u32 where it is 0..=8 | 0xb | 0xc | 0xe..=0x1f | 0x7f..=0x9f | 0x2028 | 0x2029
 

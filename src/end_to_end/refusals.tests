@@ -1,7 +1,9 @@
 // What a user sees of bad data. The tests beside book.stet and rates.stet have each reason for it,
 // and input.tests has the files that are oddly written.
 import server/scenarios
-import ./runs { Files, policies_header, refused, sample, study_of_2023, study_of_two_years }
+import ./runs {
+  Files, policies_header, policy_a, refused, sample, study_of_2023, study_of_two_years,
+}
 
 test "bad data is refused with its file and line, and prints no figures" with scenarios {
   claims = "policy,date\nP1,2023-01-01\nP9,2023-01-01\n"
@@ -26,6 +28,12 @@ test "a second death is refused with its line" with scenarios {
   claims = "policy,date\nA,2023-03-01\nA,2023-03-01\n"
   expect Files { policies, claims }.run("{study_of_2023} --deaths")
     == refused(1, "claims.csv:3: the policy already has a death, on 2023-03-01")
+}
+
+test "a death before the start is refused with its line" with scenarios {
+  files = Files { policies: policy_a, claims: "policy,date\nA,2020-03-09\n" }
+  expect files.run("{study_of_2023} --deaths")
+    == refused(1, "claims.csv:2: the death is before the policy's start, on 2020-03-10")
 }
 
 test "a death before a reinstatement is refused, even outside the study" with scenarios {

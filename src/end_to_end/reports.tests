@@ -1,6 +1,6 @@
 // The report of a plain study.
 import server/scenarios
-import ./runs { printed, sample, study_of_two_years }
+import ./runs { Files, printed, sample, study_of_two_years }
 
 test "the report has a row for each age and policy year" with scenarios {
   expected = """
@@ -51,6 +51,46 @@ test "the options choose the conventions and the columns" with scenarios {
 
   options = "--age next --leap-day mar1 --by calendar-year --by age --by age"
   expect sample().run("{study_of_two_years} {options}") == printed(expected)
+}
+
+test "a report by all three columns has each claim on its own side of a change" with scenarios {
+  policies = """
+    policy,birth,start,lapse,reinstatement
+    A,1980-02-29,2020-02-29,,
+    B,1979-12-31,2023-06-01,2023-10-01,2024-02-01
+    """
+
+  claims = """
+    policy,date
+    A,2023-02-28
+    A,2023-03-01
+    A,2024-03-01
+    B,2023-05-31
+    B,2023-10-01
+    B,2024-02-01
+    """
+
+  expected = """
+    Study from 2023-01-01 to 2024-02-29, by age next birthday.
+    In a common year, 29 February falls on 1 March.
+    A year is 365.25 days, and a rate is claims per year.
+
+    calendar_year  policy_year  age  days   years  claims       rate
+             2023            1   44   122  0.3340       0   0.000000
+             2023            3   43    59  0.1615       1   6.190678
+             2023            4   44   306  0.8378       1   1.193627
+             2024            1   45    29  0.0794       1  12.594828
+             2024            4   44    59  0.1615       0   0.000000
+             2024            5   45     1  0.0027       0   0.000000
+            total                     576  1.5770       3   1.902344
+
+    Claims: 3 counted, 2 not covered, 1 outside the study
+
+    """
+
+  study = "policies.csv claims.csv --from 2023-01-01 --to 2024-02-29 --age next --leap-day mar1"
+  columns = "--by calendar-year --by policy-year --by age --by calendar-year"
+  expect Files { policies, claims }.run("{study} {columns}") == printed(expected)
 }
 
 test "a study with no exposure has no rate" with scenarios {

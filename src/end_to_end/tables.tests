@@ -88,6 +88,39 @@ test "a table that's restated as the README says needs the next age at entry too
   expect result.stdout.contains("365  0.9993       0  0.000000    0.0018  0.0000\n")
 }
 
+test "a table's numbers may have leading zeros, and huge ones don't wrap around" with scenarios {
+  // The second claim has no line ending, and the first has a note that's only a line break.
+  claims = "policy,date,note\nA,2023-02-01,\"\n\"\nA,2023-07-01,x"
+
+  // The huge numbers are 2^64 + 4 and 2^64 + 42.
+  rates = """
+    age,policy_year,rate
+    042,03,0.5
+    42,,0
+    43,,100
+    43,18446744073709551620,1
+    18446744073709551658,4,1
+    """
+
+  expected = """
+    Study from 2023-01-01 to 2023-12-31, by age last birthday.
+    In a common year, 29 February falls on 28 February.
+    A year is 365.25 days, and a rate is claims per year.
+
+      age  policy_year  days   years  claims      rate  expected      a/e
+       42            3    68  0.1862       1  5.371324    0.0931  10.7426
+       42            4    97  0.2656       0  0.000000    0.0000        -
+       43            4   200  0.5476       1  1.826250   54.7570   0.0183
+    total                365  0.9993       2  2.001370   54.8501   0.0365
+
+    Claims: 2 counted, 0 not covered, 0 outside the study
+
+    """
+
+  files = Files { policies: policy_a, claims, rates }
+  expect files.run("{study_of_2023} --expected rates.csv") == printed(expected)
+}
+
 test "a missing rate is refused, with the lowest age and policy year" with scenarios {
   policies = """
     policy,birth,start,lapse,reinstatement

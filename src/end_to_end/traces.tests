@@ -1,6 +1,6 @@
 // What --trace prints, alone and with the other options.
 import server/scenarios
-import ./runs { Files, printed, refused, sample, study_of_two_years }
+import ./runs { Files, policy_a, printed, refused, sample, study_of_2023, study_of_two_years }
 
 test "a trace shows one policy's slices and claims" with scenarios {
   expected = """
@@ -46,6 +46,11 @@ test "a trace needs a policy that exists, and no --by" with scenarios {
     == refused(2, `there's no policy "P9" in policies.csv`)
   expect sample().run("{study_of_two_years} --trace P1 --by age")
     == refused(2, "--trace shows every slice, so it doesn't take --by (see --help)")
+}
+
+test "a trace's id has to be in the same case as the policy's" with scenarios {
+  expect Files { policies: policy_a }.run("{study_of_2023} --trace a")
+    == refused(2, `there's no policy "a" in policies.csv`)
 }
 
 test "a trace has the days of grace in its slices, and the history as it's listed" with scenarios {
@@ -132,6 +137,62 @@ test "a trace shows what each slice expects, and the history as it's listed" wit
     == printed(expected)
 }
 
+test "a trace takes deaths, grace and a table together" with scenarios {
+  policies = """
+    policy,birth,start,lapse,reinstatement
+    G,1950-05-10,2015-01-01,2023-04-01;2023-09-01,2023-04-20
+    """
+
+  expected = """
+    Study from 2023-01-01 to 2023-12-31, by age last birthday.
+    In a common year, 29 February falls on 28 February.
+    Each claim is a death, which ends the cover.
+    Days of grace for each lapse: 30.
+
+    Policy G: born 1950-05-10, started 2015-01-01
+    Lapsed 2023-04-01, reinstated 2023-04-20
+    Lapsed 2023-09-01
+
+          from          to  age  policy_year  calendar_year  days  expected
+    2023-01-01  2023-05-09   72            9           2023   129    0.0071
+    2023-05-10  2023-09-10   73            9           2023   124    0.0102
+         total                                                253    0.0172
+
+    Claim on 2023-09-10: counted at age 73, policy year 9
+
+    """
+
+  rates = "age,policy_year,rate\n72,,0.02\n73,9,0.03\n"
+  files = Files { policies, claims: "policy,date\nG,2023-09-10\n", rates }
+  expect files.run("{study_of_2023} --deaths --expected rates.csv --grace 30 --trace G")
+    == printed(expected)
+}
+
+test "a trace with no slices expects nothing, and needs no rates" with scenarios {
+  policies = """
+    policy,birth,start,lapse,reinstatement
+    D,1940-01-01,2015-01-01,,
+    A,1980-06-15,2020-03-10,,
+    """
+
+  expected = """
+    Study from 2023-01-01 to 2023-12-31, by age last birthday.
+    In a common year, 29 February falls on 28 February.
+    Each claim is a death, which ends the cover.
+
+    Policy D: born 1940-01-01, started 2015-01-01
+
+     from  to  age  policy_year  calendar_year  days  expected
+    total                                          0    0.0000
+
+    Claim on 2022-12-31: outside the study
+
+    """
+
+  files = Files { policies, claims: "policy,date\nD,2022-12-31\n", rates: "age,rate\n" }
+  expect files.run("{study_of_2023} --deaths --expected rates.csv --trace D") == printed(expected)
+}
+
 test "a trace needs every rate for its own policy, and checks the whole table" with scenarios {
   command = "{study_of_two_years} --trace P2 --expected rates.csv"
   expect Files { ..sample(), rates: "age,policy_year,rate\n42,,0.1\n43,2,0.1\n" }.run(command)
@@ -140,4 +201,16 @@ test "a trace needs every rate for its own policy, and checks the whole table" w
   expect Files { ..sample(), rates }.run(command).exit_code == 0
   expect Files { ..sample(), rates: rates + "old,0.1\n" }.run(command)
     == refused(1, `rates.csv:5: age needs a whole number from 0, but has "old"`)
+}
+
+test "a trace names its own lowest missing rate, and not another policy's" with scenarios {
+  policies = """
+    policy,birth,start,lapse,reinstatement
+    Y,2000-01-01,2020-01-01,,
+    A,1980-06-15,2020-03-10,,
+    """
+
+  files = Files { policies, rates: "age,policy_year,rate\n42,3,0.01\n" }
+  expect files.run("{study_of_2023} --expected rates.csv --trace A")
+    == refused(1, "rates.csv: no rate for age 42, policy year 4")
 }
