@@ -5,10 +5,11 @@ import system
 import time { Date }
 import ./book { Book }
 import ./calendar { LeapDay, Period }
+import ./expected { MissingRate }
 import ./groups { AgeBasis, Conventions }
 import ./input
 import ./policies { Grace }
-import ./rates { MissingRate, RateTable }
+import ./rates { RateTable }
 import ./report
 import ./slices { Study }
 import ./totals { Dimension }

@@ -10,21 +10,8 @@ pub type Rate = Number where 0 <= it <= 100
 // Each key is an age and a policy year, which is none in the row for all of that age's other years.
 pub type RateTable { rates: Map<(Int, Int?), Rate> = Map() }
 
-// Expected claims before they're divided by the days in a year: the sum of each day's rate, counted
-// in a rate's last digit. A million policies at the highest rate are too much for an Int.
-pub type RateDays = i128 where it >= 0
-
-pub data MissingRate { age: Int, policy_year: Int }
-
-MissingRate is Ordered
-
 pub fn RateTable.rate_for(self, group: Group) -> Rate? {
   @rates.get((group.age, group.policy_year)) else @rates.get((group.age, none))
-}
-
-pub fn RateTable.rate_days(self, group: Group, days: Int) -> RateDays? {
-  rate = try @rate_for(group)
-  i128(rate.units) * days
 }
 
 pub fn read_table(table_csv: [u8]) -> RateTable {

@@ -3,9 +3,9 @@ import printf
 import time { Date }
 import unicode
 import ./calendar { Day }
+import ./expected { RateDays }
 import ./groups
 import ./policies { Policy }
-import ./rates { RateDays }
 import ./slices { Slice, Study }
 import ./totals { Dimension, Tally, Totals }
 
@@ -83,14 +83,12 @@ fn slice_table(study: Study, policy: Policy) -> Text {
   }
 
   rows.push(["total", "", "", "", "", "{slices.sum(slice => slice.period.days())}"])
-  if study.rate_table is some(rate_table) {
+  if study.rate_table is not none {
     // As in a report, this fails if any day has no rate.
     total = totals.add_up(study, [policy], []).grand_total()
     rows[0].push("expected")
     for at, slice in slices {
-      rate_days = rate_table.rate_days(slice.group, slice.period.days())
-        else panic("add_up has found a rate for every slice")
-      rows[at + 1].push(four_places(expected_claims(rate_days)))
+      rows[at + 1].push(four_places(expected_claims(expected.rate_days(study, slice))))
     }
 
     rows[slices.size + 1].push(four_places(expected_claims(total.rate_days)))

@@ -1,4 +1,5 @@
 import ./helpers
+import ./rates
 
 test "a rate that ends in an exact half is rounded up" {
   // 365.25 / 32 is 11.4140625.

@@ -132,7 +132,7 @@ pub spec fn is_labeled_right(slice: Slice, origins: Origins, conventions: Conven
 
 // Each slice begins after the one before it ends. If that's on the very next day, it has a new
 // group.
-spec fn is_in_order_with_no_needless_cut(slices: [Slice]) -> Bool {
+pub spec fn is_in_order_with_no_needless_cut(slices: [Slice]) -> Bool {
   every i in 1..slices.size {
     (before, after) = (slices[i - 1], slices[i])
     before.period.last < after.period.first

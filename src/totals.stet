@@ -1,10 +1,10 @@
 // Adds up the exposure and claims of many policies, in a row for each group.
-part specs/totals
+part specs/totals, proofs/totals
 
 import ./calendar { Day }
+import ./expected { MissingRate, RateDays }
 import ./groups { Group }
 import ./policies { Policy }
-import ./rates { MissingRate, RateDays }
 import ./slices { Slice, Study }
 
 // Something that the rows can be split by.
@@ -19,7 +19,6 @@ pub data Totals {
   rows: Map<RowKey, Tally> = Map(),
   claims_outside_study: Int = 0,
   claims_not_covered: Int = 0,
-  lowest_missing: MissingRate? = none,  // add_up fails with this, once it has seen every policy.
 }
 
 fn row_key(group: Group, dimensions: [Dimension]) -> RowKey {
@@ -42,10 +41,10 @@ fn row_key(group: Group, dimensions: [Dimension]) -> RowKey {
 
 pub fn add_up(study: Study, policies: [Policy], dimensions: [Dimension]) -> Totals {
   // A missing rate is never taken as zero, and nothing else stops a study.
-  claim succeeds == every policy in policies { has_every_rate(study, policy) }
+  claim succeeds == every policy in policies { expected.has_every_rate(study, policy) }
   claim if fails MissingRate(named) {
-    (any policy in policies { misses(study, policy, named) })
-      and every policy in policies { misses_none_below(study, policy, named) }
+    (any policy in policies { expected.misses(study, policy, named) })
+      and every policy in policies { expected.misses_none_below(study, policy, named) }
   }
 
   claim if succeeds {
@@ -69,27 +68,16 @@ pub fn add_up(study: Study, policies: [Policy], dimensions: [Dimension]) -> Tota
 
   var totals = Totals {}
   for at, policy in policies {
-    // Each claim above holds of the policies so far.
-    invariant is_tally_of(totals, study, policies[..at], dimensions)
-    invariant totals.claims_outside_study == policies[..at].sum(done => claims_outside(study, done))
-    invariant totals.claims_not_covered
-      == policies[..at].sum(done => claims_without_cover(study, done))
-    invariant totals.days_in_all_rows() == policies[..at].sum(done => days_at_risk(study, done))
-    invariant totals.claims_in_all_rows() == policies[..at].sum(done => claims_at_risk(study, done))
-    invariant totals.rate_days_in_all_rows()
-      == policies[..at].sum(done => rate_days_at_risk(study, done))
-    invariant every done in policies[..at] { misses_none_below(study, done, totals.lowest_missing) }
-    invariant if totals.lowest_missing is some(lowest) {
-      any done in policies[..at] { misses(study, done, lowest) }
+    invariant totals.is_sum_of(study, policies[..at], dimensions)
+    invariant every done in policies[..at] { expected.has_every_rate(study, done) }
+
+    totals.add_exposure(study, policy, dimensions) catch found {
+      fail expected.lowest_missing(study, policies[at..], found)
     }
 
-    invariant totals.claims_seen() == policies[..at].sum(done => done.claims.size)
-
-    totals.add_exposure(study, policy, dimensions)
     totals.add_claims(study, policy, dimensions)
   }
 
-  if totals.lowest_missing is some(missing) { fail missing }
   totals
 }
 
@@ -102,108 +90,26 @@ pub fn Totals.grand_total(self) -> Tally {
   }
 }
 
+// Fails at the first slice that has no rate.
 fn Totals.add_exposure(edit self, study: Study, policy: Policy, dimensions: [Dimension]) {
   proved require @has_exposure_in_every_row()
-  claim every key: RowKey {
-    @row(key).days == (old self).row(key).days + days_in_row(study, policy, dimensions, key)
-  }
-
-  claim every key: RowKey { @row(key).claims == (old self).row(key).claims }
-  claim @has_exposure_in_every_row() and @claims_seen() == (old self).claims_seen()
-  claim @days_in_all_rows() == (old self).days_in_all_rows() + days_at_risk(study, policy)
-  claim every key: RowKey {
-    @row(key).rate_days
-      == (old self).row(key).rate_days + rate_days_in_row(study, policy, dimensions, key)
-  }
-
-  claim @rate_days_in_all_rows()
-    == (old self).rate_days_in_all_rows() + rate_days_at_risk(study, policy)
-  claim if old @lowest_missing is some(before) {
-    @lowest_missing is some(lowest) and lowest <= before
-  }
-
-  claim misses_none_below(study, policy, @lowest_missing)
-  claim if @lowest_missing is some(lowest) {
-    old @lowest_missing == lowest or misses(study, policy, lowest)
-  }
+  claim succeeds == expected.has_every_rate(study, policy)
+  claim if fails MissingRate(named) { expected.misses(study, policy, named) }
+  claim if succeeds { @adds_exposure_to(old self, study, policy, dimensions) }
 
   pieces = study.slices(policy)
   for at, slice in pieces {
-    invariant every key: RowKey {
-      @row(key).days
-        == (old self).row(key).days
-          + pieces[..at].sum(done => if row_key(done.group, dimensions) == key {
-            done.period.days()
-          } else {
-            0
-          })
-    }
+    invariant @adds_slices_to(old self, study, pieces[..at], dimensions)
+    invariant every done in pieces[..at] { not expected.lacks_rate(study, done.group) }
 
-    invariant every key: RowKey { @row(key).claims == (old self).row(key).claims }
-    invariant @has_exposure_in_every_row() and @claims_seen() == (old self).claims_seen()
-    invariant @days_in_all_rows()
-      == (old self).days_in_all_rows() + pieces[..at].sum(done => done.period.days())
-    invariant every key: RowKey {
-      @row(key).rate_days
-        == (old self).row(key).rate_days
-          + slices.weigh(pieces[..at], group => if row_key(group, dimensions) == key {
-            rate_in(study, group)
-          } else {
-            0
-          })
-    }
-
-    invariant @rate_days_in_all_rows()
-      == (old self).rate_days_in_all_rows()
-        + slices.weigh(pieces[..at], group => rate_in(study, group))
-    invariant if old @lowest_missing is some(before) {
-      @lowest_missing is some(lowest) and lowest <= before
-    }
-
-    invariant every done in pieces[..at] {
-      if lacks_rate(study, done.group) { is_not_below(done.group, @lowest_missing) }
-    }
-
-    invariant if @lowest_missing is some(lowest) {
-      old @lowest_missing == lowest or misses(study, policy, lowest)
-    }
-
-    Slice { period, group } = slice
-    prove slices.times_counted(pieces, period.first) > 0
-    prove study.is_at_risk(policy, period.first)
-      and groups.group_on(policy.origins, period.first, study.conventions) == group
-    edit row = @rows.get_or_insert(row_key(group, dimensions), Tally {})
-    row.days += period.days()
-    if study.rate_table is some(rate_table) {
-      match rate_table.rate_days(group, period.days()) {
-        some(rate_days) => row.rate_days += rate_days
-        none => @lowest_missing = lower(@lowest_missing, group)
-      }
-    }
+    proof expected.first_missing_is_lowest(study, policy, pieces, at)
+    rate_days = expected.rate_days(study, slice)
+    edit row = @rows.get_or_insert(row_key(slice.group, dimensions), Tally {})
+    row.days += slice.period.days()
+    row.rate_days += rate_days
   }
 
-  prove every key: RowKey {
-    @row(key).days == (old self).row(key).days + days_in_row(study, policy, dimensions, key)
-  } by {
-    slices.slices_add_up(study, policy, pieces, group => row_key(group, dimensions) == key)
-  }
-
-  proof slices.weights_add_up(study, policy, pieces, group => rate_in(study, group))
-  prove every key: RowKey {
-    @row(key).rate_days
-      == (old self).row(key).rate_days + rate_days_in_row(study, policy, dimensions, key)
-  } by {
-    slices.weights_add_up(study, policy, pieces, group => if row_key(group, dimensions) == key {
-      rate_in(study, group)
-    } else {
-      0
-    })
-  }
-}
-
-fn lower(so_far: MissingRate?, group: Group) -> MissingRate {
-  missing = MissingRate { age: group.age, policy_year: group.policy_year }
-  if so_far is some(lowest) and lowest < missing { lowest } else { missing }
+  proof slices_are_the_exposure(self, old self, study, policy, pieces, dimensions)
 }
 
 fn Totals.add_claims(edit self, study: Study, policy: Policy, dimensions: [Dimension]) {
@@ -212,34 +118,10 @@ fn Totals.add_claims(edit self, study: Study, policy: Policy, dimensions: [Dimen
     @row(key).days >= days_in_row(study, policy, dimensions, key)
   }
 
-  claim every key: RowKey {
-    @row(key).claims == (old self).row(key).claims + claims_in_row(study, policy, dimensions, key)
-  }
-
-  claim every key: RowKey { @row(key).days == (old self).row(key).days }
-  claim every key: RowKey { @row(key).rate_days == (old self).row(key).rate_days }
-  claim @rate_days_in_all_rows() == (old self).rate_days_in_all_rows()
-  claim @has_exposure_in_every_row()
-  claim @claims_seen() == (old self).claims_seen() + policy.claims.size
-  claim @days_in_all_rows() == (old self).days_in_all_rows()
-  claim @claims_in_all_rows() == (old self).claims_in_all_rows() + claims_at_risk(study, policy)
-  claim @claims_outside_study == old @claims_outside_study + claims_outside(study, policy)
-  claim @claims_not_covered == old @claims_not_covered + claims_without_cover(study, policy)
+  claim @adds_claims_to(old self, study, policy, policy.claims, dimensions)
 
   for at, day in policy.claims {
-    invariant every key: RowKey {
-      @row(key).claims
-        == (old self).row(key).claims
-          + policy.claims[..at].count(done => is_in_row(study, policy, done, dimensions, key))
-    }
-
-    invariant every key: RowKey { @row(key).days == (old self).row(key).days }
-    invariant every key: RowKey { @row(key).rate_days == (old self).row(key).rate_days }
-    invariant @rate_days_in_all_rows() == (old self).rate_days_in_all_rows()
-    invariant @has_exposure_in_every_row() and @claims_seen() == (old self).claims_seen() + at
-    invariant @claims_in_all_rows()
-      == (old self).claims_in_all_rows()
-        + policy.claims[..at].count(done => study.is_at_risk(policy, done))
+    invariant @adds_claims_to(old self, study, policy, policy.claims[..at], dimensions)
 
     match study.verdict(policy, day) {
       :counted(group) => {

@@ -68,12 +68,6 @@ spec fn claims_without_cover(study: Study, policy: Policy) -> Int {
   policy.claims.count(day => study.window.has(day) and not policy.covers(day, study.grace))
 }
 
-// The rate in hundred-millionths. A study with no table expects nothing, and one whose table lacks
-// a rate has no totals.
-spec fn rate_in(study: Study, group: Group) -> Int {
-  if study.rate_table?.rate_for(group) is some(rate) { rate.units } else { 0 }
-}
-
 spec fn rate_days_in_row(
   study: Study,
   policy: Policy,
@@ -81,7 +75,7 @@ spec fn rate_days_in_row(
   key: RowKey,
 ) -> Int {
   slices.days_of(study.window).sum(day => if is_in_row(study, policy, day, dimensions, key) {
-    rate_in(study, groups.group_on(policy.origins, day, study.conventions))
+    expected.rate_in(study, groups.group_on(policy.origins, day, study.conventions))
   } else {
     0
   })
@@ -89,43 +83,8 @@ spec fn rate_days_in_row(
 
 spec fn rate_days_at_risk(study: Study, policy: Policy) -> Int {
   slices.days_of(study.window).sum(day => if study.is_at_risk(policy, day) {
-    rate_in(study, groups.group_on(policy.origins, day, study.conventions))
+    expected.rate_in(study, groups.group_on(policy.origins, day, study.conventions))
   } else {
     0
   })
-}
-
-spec fn lacks_rate(study: Study, group: Group) -> Bool {
-  study.rate_table is some(rate_table) and rate_table.rate_for(group) is none
-}
-
-spec fn has_every_rate(study: Study, policy: Policy) -> Bool {
-  every day: Day {
-    if study.is_at_risk(policy, day) {
-      not lacks_rate(study, groups.group_on(policy.origins, day, study.conventions))
-    }
-  }
-}
-
-// The policy has a day at risk at this age and policy year, and the table has no rate for it.
-spec fn misses(study: Study, policy: Policy, missing: MissingRate) -> Bool {
-  any day: Day {
-    group = groups.group_on(policy.origins, day, study.conventions)
-    study.is_at_risk(policy, day)
-      and lacks_rate(study, group)
-      and group.age == missing.age
-      and group.policy_year == missing.policy_year
-  }
-}
-
-spec fn misses_none_below(study: Study, policy: Policy, lowest: MissingRate?) -> Bool {
-  every day: Day {
-    group = groups.group_on(policy.origins, day, study.conventions)
-    if study.is_at_risk(policy, day) and lacks_rate(study, group) { is_not_below(group, lowest) }
-  }
-}
-
-spec fn is_not_below(group: Group, lowest: MissingRate?) -> Bool {
-  lowest is some(bound)
-    and (group.age > bound.age or group.age == bound.age and group.policy_year >= bound.policy_year)
 }
