@@ -11,7 +11,7 @@ import ./input { Problem, cell, each_row }
 
 pub type Book {
   pub readonly policies: List<Policy> = [],
-  claims_are_deaths: Bool,
+  pub readonly claims_are_deaths: Bool,
   positions: Map<Text, Size> = Map(),  // Where each id's policy is in the list.
 }
   // Each id leads to a policy, and no two lead to the same one.
@@ -30,14 +30,14 @@ pub type Book {
 
   // Nobody has a claim from before they were born.
   claim every policy in @policies {
-    every day in policy.claims { policy.origins.birth.day_number() <= day }
+    every day in policy.claims.days() { policy.origins.birth.day_number() <= day }
   }
 
   // In a study of deaths, a policy's only claim is its death. In any other, nobody dies.
   claim every policy in @policies {
-    match policy.death {
-      some(died) => @claims_are_deaths and policy.claims == [died]
-      none => not @claims_are_deaths or policy.claims.is_empty()
+    match policy.claims {
+      :death(_) => @claims_are_deaths
+      :ordinary(days) => not @claims_are_deaths or days.is_empty()
     }
   }
 
@@ -86,8 +86,10 @@ fn Book.add_claim(edit self, id: Str, day: Day) {
 
   // The claim goes to the policy with this id, and nothing else changes.
   claim if succeeds and (old self).find(id) is some(before) {
-    death: Day? = if @claims_are_deaths { day } else { none }
-    @find(id) == Policy { ..before, claims: before.claims + [day], death }
+    @find(id) is some(after)
+      and after == Policy { ..before, claims: after.claims }
+      and after.claims.days() == before.claims.days() + [day]
+      and after.death() == if @claims_are_deaths { day } else { none }
   }
 
   claim every other: Text { other == id or @find(other) == (old self).find(other) }
@@ -98,14 +100,18 @@ fn Book.add_claim(edit self, id: Str, day: Day) {
   if day < birth.day_number() { fail Problem.claim_before_birth(birth) }
   if @claims_are_deaths {
     check_death(@policies[position], day)
-    @policies[position].death = day
+    @policies[position].claims = :death([day])
+  } else {
+    :ordinary(days) = edit @policies[position].claims else never
+    days.push(day)
   }
-
-  @policies[position].claims.push(day)
 }
 
 fn check_death(policy: Policy, day: Day) {
-  if policy.death is some(died) { fail Problem.second_death(Date.from_day_number(died)) }
+  proved require policy.death() is not none or policy.claims.days().is_empty()
+  claim succeeds == can_die_on(policy, day)
+
+  if policy.death() is some(died) { fail Problem.second_death(Date.from_day_number(died)) }
   start = policy.origins.start
   if day < start.day_number() { fail Problem.death_before_start(start) }
   for lapse in policy.lapses {
@@ -141,8 +147,7 @@ fn ListedDates.to_policy(self) -> Policy {
   claim if succeeds {
     result.origins.birth == @birth
       and result.origins.start == @start
-      and result.claims.is_empty()
-      and result.death is none
+      and result.claims == :ordinary([])
   }
 
   claim if succeeds {
@@ -195,7 +200,7 @@ spec fn lists_days(text: Str, days: [Day]) -> Bool {
 
 // This is the policy's first claim, and nobody takes out or reinstates a policy after dying.
 spec fn can_die_on(policy: Policy, day: Day) -> Bool {
-  policy.claims.is_empty()
+  policy.claims.days().is_empty()
     and policy.origins.start.day_number() <= day
     and every lapse in policy.lapses {
       if lapse.reinstated is some(back) { back <= day }

@@ -17,7 +17,7 @@ pub fn policy(birth: Str, start: Str, lapses: [(Str, Str)] = [], claims: [Str] =
       date: day(lapsed),
       reinstated: if back.is_empty() { none } else { day(back) },
     }),
-    claims: claims.map(text => day(text)),
+    claims: :ordinary(claims.map(text => day(text))),
   }
 }
 

@@ -50,7 +50,6 @@ fn Options.study(self, take rate_table: RateTable?) -> Study {
   Study {
     window: Period { first: @from.day_number(), last: @to.day_number() },
     conventions: Conventions { age_basis: @age, leap_day: @leap_day },
-    claims_are_deaths: @deaths,
     grace: @grace,
     rate_table,
   }
@@ -88,11 +87,12 @@ fn answer(options: Options, study: Study, business: Book) -> Text {
   if options.trace is some(id) {
     policy = business.find(id)
       else fail Failure.unknown_policy("there's no policy \"{id}\" in {options.policies.text()}")
-    return report.of_policy(study, id, policy)
+    return report.of_policy(study, business.claims_are_deaths, id, policy)
   }
 
   dimensions = options.dimensions()
-  report.of_totals(study, dimensions, totals.add_up(study, business.policies, dimensions))
+  sums = totals.add_up(study, business.policies, dimensions)
+  report.of_totals(study, business.claims_are_deaths, dimensions, sums)
 }
 
 fn run(options: Options) {

@@ -9,13 +9,24 @@ pub type Grace = Int where 0 <= it <= 365
 // day back.
 pub data Lapse { date: Day, reinstated: Day? }
 
+// A policy has any number of ordinary claims, which leave its cover alone, or else one death, which
+// ends it. The death's day is in an array so that `days` can lend it without making a list.
+pub type Claims = ordinary(List<Day>) | death([Day; 1])
+
+pub fn Claims.days(self) -> [Day] {
+  match self {
+    :ordinary(days) => days
+    :death(days) => days
+  }
+}
+
 // The lapses are as the file lists them, even if the customer's death has ended the cover.
-pub data Policy {
-  origins: Origins,
-  lapses: List<Lapse>,
-  claims: List<Day> = [],
-  death: Day? = none,
-} where is_in_order(lapses)
+pub data Policy { origins: Origins, lapses: List<Lapse>, claims: Claims = :ordinary([]) }
+  where is_in_order(lapses)
+
+pub fn Policy.death(self) -> Day? {
+  if @claims is :death([day]) { day } else { none }
+}
 
 // Says whether each lapse ends before the next begins. Only the last may have no end.
 pub fn is_in_order(lapses: [Lapse]) -> Bool {
@@ -49,11 +60,11 @@ fn Lapse.leaves_no_gap(self, grace: Grace) -> Bool {
 
 // Says whether the policy has started by this day, and the customer hasn't died before it.
 fn Policy.spans(self, day: Day) -> Bool {
-  @origins.start.day_number() <= day and not (@death is some(died) and died < day)
+  @origins.start.day_number() <= day and not (@death() is some(died) and died < day)
 }
 
 // A lapse on the day of death only records the death, and takes no cover away.
-fn Policy.is_record_of_death(self, lapse: Lapse) -> Bool { @death == lapse.date }
+fn Policy.is_record_of_death(self, lapse: Lapse) -> Bool { @death() == lapse.date }
 
 pub fn Policy.covers(self, day: Day, grace: Grace) -> Bool {
   @spans(day)
@@ -63,7 +74,7 @@ pub fn Policy.covers(self, day: Day, grace: Grace) -> Bool {
 // A death changes nothing before its day, and leaves no cover after it. Its own day is covered
 // unless the policy is still lapsed from an earlier date, and has run out of grace.
 claim every policy: Policy, day: Day, grace: Grace {
-  policy.covers(day, grace) == match policy.death {
+  policy.covers(day, grace) == match policy.death() {
     some(died) if day > died => false
     some(died) if day == died => policy.origins.start.day_number() <= day
       and every lapse in policy.lapses {
@@ -71,14 +82,14 @@ claim every policy: Policy, day: Day, grace: Grace {
           lapse.reinstated is some(back) and back <= day
         }
       }
-    else => Policy { ..policy, death: none }.covers(day, grace)
+    else => Policy { ..policy, claims: :ordinary([]) }.covers(day, grace)
   }
 }
 
 // Grace takes no cover away. It adds just each lapse's first days, from the start up to any death.
 claim every policy: Policy, day: Day, grace: Grace {
   is_day_of_grace = policy.origins.start.day_number() <= day
-    and not (policy.death is some(died) and died < day)
+    and not (policy.death() is some(died) and died < day)
     and any lapse in policy.lapses { 0 <= day - lapse.date < grace }
 
   policy.covers(day, grace) == (policy.covers(day, grace: 0) or is_day_of_grace)
@@ -119,7 +130,7 @@ pub fn Policy.cover_within(self, window: Period, grace: Grace) -> List<Period> {
   // There's a gap between each period and the next.
   claim every i in 1..result.size { result[i - 1].last + 1 < result[i].first }
 
-  end = if @death is some(died) { min(died, window.last) } else { window.last }
+  end = if @death() is some(died) { min(died, window.last) } else { window.last }
   var cover = List<Period>(), first = max(@origins.start.day_number(), window.first)
   for at, lapse in @lapses {
     invariant first >= @origins.start.day_number() and first >= window.first

@@ -54,7 +54,8 @@ fn cover_until_death(
   lapses: [(Str, Str)] = [],
   grace: Grace = 0,
 ) -> List<Period> {
-  checked_cover(Policy { ..policy("1950-06-15", start, lapses), death: day(death) }, grace)
+  ended = Policy { ..policy("1950-06-15", start, lapses), claims: :death([day(death)]) }
+  checked_cover(ended, grace)
 }
 
 test "no day after a death is covered" {

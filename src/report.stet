@@ -19,7 +19,12 @@ const quarter_days_in_year = 1461
 // A year at a rate of 1, which expects one claim.
 const rate_days_in_claim = 36_525_000_000
 
-pub fn of_totals(study: Study, dimensions: [Dimension], totals: Totals) -> Text {
+pub fn of_totals(
+  study: Study,
+  claims_are_deaths: Bool,
+  dimensions: [Dimension],
+  totals: Totals,
+) -> Text {
   var headings =
     dimensions.map(dimension => "{dimension.name}") + ["days", "years", "claims", "rate"]
   if study.rate_table is not none { headings.append(["expected", "a/e"]) }
@@ -35,7 +40,7 @@ pub fn of_totals(study: Study, dimensions: [Dimension], totals: Totals) -> Text 
   rows.push(labels + figures(all) + comparison(study, all))
 
   """
-    {declaration(study)}
+    {declaration(study, claims_are_deaths)}
     A year is 365.25 days, and a rate is claims per year.
 
     {aligned(rows)}
@@ -45,10 +50,11 @@ pub fn of_totals(study: Study, dimensions: [Dimension], totals: Totals) -> Text 
 }
 
 // Shows one policy's history, its slices, and what became of each of its claims.
-pub fn of_policy(study: Study, id: Str, policy: Policy) -> Text {
-  var text = "{declaration(study)}\n\n{history(id, policy)}\n{slice_table(study, policy)}"
-  if not policy.claims.is_empty() { text.add("\n") }
-  for day in policy.claims.sorted() {
+pub fn of_policy(study: Study, claims_are_deaths: Bool, id: Str, policy: Policy) -> Text {
+  heading = declaration(study, claims_are_deaths)
+  var text = "{heading}\n\n{history(id, policy)}\n{slice_table(study, policy)}"
+  if not policy.claims.days().is_empty() { text.add("\n") }
+  for day in policy.claims.days().sorted() {
     text.add("Claim on {date(day)}: {describe_claim(study, policy, day)}\n")
   }
 
@@ -120,7 +126,7 @@ fn aligned(rows: [List<Text>]) -> Text {
 }
 
 // Every output begins with this, so that no figure is read without its conventions.
-fn declaration(study: Study) -> Text {
+fn declaration(study: Study, claims_are_deaths: Bool) -> Text {
   leap_day = match study.conventions.leap_day {
     :feb28 => "28 February"
     :mar1 => "1 March"
@@ -131,7 +137,7 @@ fn declaration(study: Study) -> Text {
     In a common year, 29 February falls on {leap_day}.
     """
 
-  if study.claims_are_deaths { text.add("\nEach claim is a death, which ends the cover.") }
+  if claims_are_deaths { text.add("\nEach claim is a death, which ends the cover.") }
   if study.grace > 0 { text.add("\nDays of grace for each lapse: {study.grace}.") }
   text
 }

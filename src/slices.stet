@@ -9,7 +9,6 @@ import ./rates { RateTable }
 pub data Study {
   window: Period,
   conventions: Conventions,
-  claims_are_deaths: Bool = false,
   grace: Grace = 0,
   rate_table: RateTable? = none,
 }
@@ -49,7 +48,7 @@ pub fn Study.slices(self, policy: Policy) -> List<Slice> {
   claim is_in_order_with_no_needless_cut(result)
 
   // Nobody is exposed after dying.
-  claim if policy.death is some(died) {
+  claim if policy.death() is some(died) {
     every slice in result { slice.period.last <= died }
   }
 

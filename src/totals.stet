@@ -63,7 +63,7 @@ pub fn add_up(study: Study, policies: [Policy], dimensions: [Dimension]) -> Tota
   // No rate divides by zero, and no claim goes missing.
   claim if succeeds { result.has_exposure_in_every_row() }
   claim if succeeds {
-    result.claims_seen() == policies.sum(policy => policy.claims.size)
+    result.claims_seen() == policies.sum(policy => policy.claims.days().size)
   }
 
   var totals = Totals {}
@@ -118,10 +118,10 @@ fn Totals.add_claims(edit self, study: Study, policy: Policy, dimensions: [Dimen
     @row(key).days >= days_in_row(study, policy, dimensions, key)
   }
 
-  claim @adds_claims_to(old self, study, policy, policy.claims, dimensions)
+  claim @adds_claims_to(old self, study, policy, policy.claims.days(), dimensions)
 
-  for at, day in policy.claims {
-    invariant @adds_claims_to(old self, study, policy, policy.claims[..at], dimensions)
+  for at, day in policy.claims.days() {
+    invariant @adds_claims_to(old self, study, policy, policy.claims.days()[..at], dimensions)
 
     match study.verdict(policy, day) {
       :counted(group) => {

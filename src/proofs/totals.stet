@@ -10,7 +10,7 @@ spec fn Totals.is_sum_of(self, study: Study, policies: [Policy], dimensions: [Di
     and @days_in_all_rows() == policies.sum(policy => days_at_risk(study, policy))
     and @claims_in_all_rows() == policies.sum(policy => claims_at_risk(study, policy))
     and @rate_days_in_all_rows() == policies.sum(policy => rate_days_at_risk(study, policy))
-    and @claims_seen() == policies.sum(policy => policy.claims.size)
+    and @claims_seen() == policies.sum(policy => policy.claims.days().size)
     and @has_exposure_in_every_row()
 }
 

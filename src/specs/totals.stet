@@ -49,7 +49,7 @@ spec fn days_in_row(study: Study, policy: Policy, dimensions: [Dimension], key: 
 }
 
 spec fn claims_in_row(study: Study, policy: Policy, dimensions: [Dimension], key: RowKey) -> Int {
-  policy.claims.count(day => is_in_row(study, policy, day, dimensions, key))
+  policy.claims.days().count(day => is_in_row(study, policy, day, dimensions, key))
 }
 
 spec fn days_at_risk(study: Study, policy: Policy) -> Int {
@@ -57,15 +57,15 @@ spec fn days_at_risk(study: Study, policy: Policy) -> Int {
 }
 
 spec fn claims_at_risk(study: Study, policy: Policy) -> Int {
-  policy.claims.count(day => study.is_at_risk(policy, day))
+  policy.claims.days().count(day => study.is_at_risk(policy, day))
 }
 
 spec fn claims_outside(study: Study, policy: Policy) -> Int {
-  policy.claims.count(day => not study.window.has(day))
+  policy.claims.days().count(day => not study.window.has(day))
 }
 
 spec fn claims_without_cover(study: Study, policy: Policy) -> Int {
-  policy.claims.count(day => study.window.has(day) and not policy.covers(day, study.grace))
+  policy.claims.days().count(day => study.window.has(day) and not policy.covers(day, study.grace))
 }
 
 spec fn rate_days_in_row(
