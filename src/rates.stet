@@ -7,6 +7,9 @@ type Number = Decimal(8)
 // Claims per year.
 pub type Rate = Number where 0 <= it <= 100
 
+// A rate of 1, counted in its last digit.
+pub const units_in_one = 10.pow(Number.places)
+
 // Each key is an age and a policy year, which is none in the row for all of that age's other years.
 pub type RateTable { rates: Map<(Int, Int?), Rate> = Map() }
 

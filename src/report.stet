@@ -3,21 +3,22 @@ import printf
 import time { Date }
 import unicode
 import ./calendar { Day }
-import ./expected { RateDays }
+import ./expected { MissingRate, RateDays }
 import ./groups
 import ./policies { Policy }
+import ./rates
 import ./slices { Slice, Study }
 import ./totals { Dimension, Tally, Totals }
 
 type Years = Decimal(4)
-type Rate = Decimal(6)
+type ObservedRate = Decimal(6)
 
 // A year of exposure is 365.25 days. Counting in quarters keeps the figures exact until they're
 // rounded.
 const quarter_days_in_year = 1461
 
 // A year at a rate of 1, which expects one claim.
-const rate_days_in_claim = 36_525_000_000
+const rate_days_in_claim = rates.units_in_one * quarter_days_in_year / 4
 
 pub fn of_totals(
   study: Study,
@@ -74,33 +75,46 @@ fn history(id: Str, policy: Policy) -> Text {
 }
 
 fn slice_table(study: Study, policy: Policy) -> Text {
+  // As in a report, a missing rate is never taken as zero, and the lowest is named.
+  claim succeeds == expected.has_every_rate(study, policy)
+  claim if fails MissingRate(named) {
+    expected.misses(study, policy, named) and expected.misses_none_below(study, policy, named)
+  }
+
+  var headings: List<Text> = ["from", "to", "age", "policy_year", "calendar_year", "days"]
+  if study.rate_table is not none { headings.push("expected") }
+  var rows: List<List<Text>> = [headings], all = Tally {}
   slices = study.slices(policy)
-  var rows: List<List<Text>> = [["from", "to", "age", "policy_year", "calendar_year", "days"]]
-  for slice in slices {
-    Slice { period, group } = slice
-    rows.push([
-      "{date(period.first)}",
-      "{date(period.last)}",
-      "{group.age}",
-      "{group.policy_year}",
-      "{group.calendar_year}",
-      "{period.days()}",
-    ])
+  for at, slice in slices {
+    invariant every done in slices[..at] { not expected.lacks_rate(study, done.group) }
+
+    proof expected.first_missing_is_lowest(study, policy, slices, at)
+    rate_days = expected.rate_days(study, slice)
+    rows.push(slice_cells(slice) + expectation(study, rate_days))
+    all.days += slice.period.days()
+    all.rate_days += rate_days
   }
 
-  rows.push(["total", "", "", "", "", "{slices.sum(slice => slice.period.days())}"])
-  if study.rate_table is not none {
-    // As in a report, this fails if any day has no rate.
-    total = totals.add_up(study, [policy], []).grand_total()
-    rows[0].push("expected")
-    for at, slice in slices {
-      rows[at + 1].push(four_places(expected_claims(expected.rate_days(study, slice))))
-    }
-
-    rows[slices.size + 1].push(four_places(expected_claims(total.rate_days)))
-  }
-
+  rows.push(["total", "", "", "", "", "{all.days}"] + expectation(study, all.rate_days))
   aligned(rows)
+}
+
+fn slice_cells(slice: Slice) -> List<Text> {
+  Slice { period, group } = slice
+  [
+    "{date(period.first)}",
+    "{date(period.last)}",
+    "{group.age}",
+    "{group.policy_year}",
+    "{group.calendar_year}",
+    "{period.days()}",
+  ]
+}
+
+// The column that a table of rates adds to a trace.
+fn expectation(study: Study, rate_days: RateDays) -> List<Text> {
+  if study.rate_table is none { return [] }
+  [four_places(expected_claims(rate_days))]
 }
 
 fn describe_claim(study: Study, policy: Policy, day: Day) -> Text {
@@ -143,7 +157,7 @@ fn declaration(study: Study, claims_are_deaths: Bool) -> Text {
 }
 
 fn figures(tally: Tally) -> List<Text> {
-  rate_text = if rate(tally) is some(per_year) { "{per_year}" } else { "-" }
+  rate_text = if observed_rate(tally) is some(per_year) { "{per_year}" } else { "-" }
   ["{tally.days}", "{years(tally.days)}", "{tally.claims}", rate_text]
 }
 
@@ -156,7 +170,7 @@ fn years(days: Size) -> Years {
 }
 
 // Returns claims per year, or none if there's no exposure.
-fn rate(tally: Tally) -> Rate? {
+fn observed_rate(tally: Tally) -> ObservedRate? {
   // It's within half of its last digit of claims * 365.25 / days, and an exact half goes up.
   claim match result {
     some(shown) =>
@@ -165,11 +179,11 @@ fn rate(tally: Tally) -> Rate? {
   }
 
   if tally.days == 0 { return none }
-  Rate.from_ratio(tally.claims * quarter_days_in_year, 4 * tally.days, :half_up)
+  ObservedRate.from_ratio(tally.claims * quarter_days_in_year, 4 * tally.days, :half_up)
     else panic("no book that fits in memory has that many claims")
 }
 
-// The columns that a table of rates adds.
+// The columns that a table of rates adds to a report.
 fn comparison(study: Study, tally: Tally) -> List<Text> {
   if study.rate_table is none { return [] }
   ratio = if actual_to_expected(tally) is some(shown) { four_places(shown) } else { "-" }
