@@ -75,45 +75,53 @@ pub fn each_row(
   optional: [Str] = [],
   handle: fn(csv.Reader) fails Problem,
 ) {
-  var rows = read_header(decode(file))
-  check_columns(rows.names, columns, optional) catch problem {
-    fail BadLine { line: rows.line, problem }
-  }
-
+  var rows = read_header(decode(file), columns, optional)
   while (rows.next() catch e { fail not_csv(e) }) {
-    {
-      check_cells(rows.row)
+    on_line(rows.line, () => {
+      check_ditto_marks(rows.row)
       handle(rows)
-    } catch problem {
-      fail BadLine { line: rows.line, problem }
-    }
+    })
   }
 }
 
-// Returns a reader whose headings are trimmed. They're checked first, since trimming takes away
-// line breaks and some control characters.
-fn read_header(text: Str) -> csv.Reader {
-  check_first_line(text)
-  var rows = csv.named_reader(text, ',') catch e { fail not_csv(e) }
-  {
-    for heading in rows.names { check_controls(heading) }
-    check_cells(rows.names)
-  } catch problem {
-    fail BadLine { line: rows.line, problem }
-  }
+// Runs the checks, and gives any problem that they find this line.
+fn on_line(line: Int, checks: fn() fails Problem) {
+  checks() catch problem { fail BadLine { line, problem } }
+}
 
+// Returns a reader whose headings are trimmed. Every check on a header is here, and the user sees
+// the first that fails, so their order matters.
+fn read_header(text: Str, required: [Str], optional: [Str]) -> csv.Reader {
+  // A file with unknown line endings is all one line. The CSV reader would often refuse that for a
+  // repeated heading or a stray quote, which doesn't tell the user what's wrong.
+  (line, line_text) = first_line(text)
+  on_line(line, () => check_controls(line_text))
+
+  // This refuses a stray quote, a lone CR or a repeated heading.
+  var rows = csv.named_reader(text, ',') catch e { fail not_csv(e) }
+
+  // A quoted heading can go on past the first line. These come before trimming, which takes away
+  // line breaks and some control characters.
+  on_line(rows.line, () => {
+    for heading in rows.names { check_controls(heading) }
+    check_ditto_marks(rows.names)
+  })
+
+  // This refuses headings that differ only by the spaces around them.
   rows.rename_columns(name => unicode.trim(name)) catch e { fail not_csv(e) }
+  on_line(rows.line, () => {
+    check_required(rows.names, required)
+    check_near_misses(rows.names, required, optional)
+  })
+
   rows
 }
 
-// A file with unknown line endings is all one line. The CSV reader would often refuse that for a
-// repeated heading or a stray quote, which doesn't tell the user what's wrong.
-fn check_first_line(text: Str) {
+// Returns the number and the text of the first line that isn't empty.
+fn first_line(text: Str) -> (Int, Str) {
   (blank_lines, rest) = unicode.split_prefix_where(text.trim_prefix("\u{feff}"), is_line_break)
-  (first_line, _) = unicode.split_prefix_where(rest, c => not is_line_break(c))
-  check_controls(first_line) catch problem {
-    fail BadLine { line: blank_lines.count("\n") + 1, problem }
-  }
+  (line_text, _) = unicode.split_prefix_where(rest, c => not is_line_break(c))
+  (blank_lines.count("\n") + 1, line_text)
 }
 
 fn check_controls(header_text: Str) {
@@ -125,11 +133,13 @@ fn check_controls(header_text: Str) {
 
 fn is_line_break(c: Char) -> Bool { c is '\r' | '\n' }
 
-fn check_columns(headings: [Text], required: [Str], optional: [Str]) {
+fn check_required(headings: [Text], required: [Str]) {
   for column in required {
     if not headings.has(column) { fail Problem.missing_column(column) }
   }
+}
 
+fn check_near_misses(headings: [Text], required: [Str], optional: [Str]) {
   for heading in headings {
     meant = plain_form(heading)
     if meant != heading and (required.has(meant) or optional.has(meant)) {
@@ -144,14 +154,17 @@ fn plain_form(heading: Str) -> Text {
   unicode.lower(unicode.trim(visible))
 }
 
-fn check_cells(cells: [Text]) {
+fn check_ditto_marks(cells: [Text]) {
   if cells.any(text => hides_rows(text)) { fail Problem.ditto_mark }
 }
 
 // CSV reads everything between two lone quotes as one cell. That begins with whatever ended the
 // first quote's own cell, which is a comma or a line break.
 fn hides_rows(text: Str) -> Bool {
-  // This runs on every cell, and most are settled by their first byte.
+  // This runs on every cell, and most are settled by their first byte. Each byte from '-' to '~' is
+  // a whole character that comes after the comma, the line breaks and the spaces in ASCII. So a
+  // cell that begins with one has no spaces to skip, and begins with neither a comma nor a line
+  // break.
   if text.get(0) is none | some('-'..='~') { return false }
   first = text.chars.first_where(c => is_line_break(c) or not c.is_space())
   first is some(c)

@@ -434,3 +434,22 @@ test "every such character is refused in a header" with scenarios {
 test "a file whose lines end in CR is refused for that, whatever its rows hold" with scenarios {
   check(:claims, "policy,date,note\rA,2023-02-01,\u{85}\r", "1: a CR isn't followed by an LF")
 }
+
+// Several faults at once.
+
+test "a header with several faults is refused for the one that's checked first" with scenarios {
+  repeated = "1: two columns have the same name"
+
+  // Each has the headings for one fault, and its refusal. The header also lacks the column date.
+  faults: List<(Text, Text)> = [
+    (",\u{1}", control_refusal(1, '\u{1}')),
+    (",note,note", repeated),
+    (",\"a\nb\u{2}\"", control_refusal(1, '\u{2}')),
+    (",\",\n\"", "1: {ditto_refusal}"),
+    (", policy", repeated),
+    (",Policy", "1: the header has no column called date"),
+  ]
+
+  left = faults[each(0..faults.size)..]
+  check(:claims, "policy" + left.map(((headings, _)) => headings).join(""), left[0].1)
+}
