@@ -27,7 +27,7 @@ pub type Problem =
   | bad_age(Text)
   | bad_policy_year(Text)
   | bad_rate(Text)
-  | repeated_rate(age: Text, policy_year: Text)
+  | repeated_rate(age: Text, policy_year: Text?)
 
 pub fn Problem.message(self) -> Text {
   match self {
@@ -55,8 +55,8 @@ pub fn Problem.message(self) -> Text {
       "policy_year needs a whole number from 1, or a blank, but has \"{cell}\""
     :bad_rate(cell) =>
       "rate needs a number from 0 to 100, with up to eight places, but has \"{cell}\""
-    :repeated_rate(age, "") => "age {age} with no policy year is on an earlier line too"
-    :repeated_rate(age, year) => "age {age}, policy year {year} is on an earlier line too"
+    :repeated_rate(age, none) => "age {age} with no policy year is on an earlier line too"
+    :repeated_rate(age, some(year)) => "age {age}, policy year {year} is on an earlier line too"
   }
 }
 
@@ -67,8 +67,12 @@ pub fn cell(row: csv.Reader, column: Str) -> Str {
   unicode.trim(text)
 }
 
+// A file that leaves this column out reads as if all its cells were blank.
+pub fn optional_cell(row: csv.Reader, column: Str) -> Str { unicode.trim(row.get(column) else "") }
+
 // Each of `columns` is required, even if its cells may be blank. Otherwise a misspelled "lapse"
-// would leave every policy in force. Any other column that `handle` reads has to be in `optional`.
+// would leave every policy in force. `handle` reads those with `cell`, and the ones in `optional`
+// with `optional_cell`. A heading that's nearly one of either kind is refused.
 pub fn each_row(
   file: [u8],
   columns: [Str],

@@ -1,6 +1,6 @@
 // A standard table of claim rates, by age and policy year.
 import ./groups { Group }
-import ./input { Problem, cell, each_row }
+import ./input { Problem, cell, each_row, optional_cell }
 
 type Number = Decimal(8)
 
@@ -17,38 +17,52 @@ pub fn RateTable.rate_for(self, group: Group) -> Rate? {
   @rates.get((group.age, group.policy_year)) else @rates.get((group.age, none))
 }
 
+// An age or a policy year in the file, where it may have any number of digits.
+type Whole = fits(Int) | too_large(digits: Text)
+
 pub fn read_table(table_csv: [u8]) -> RateTable {
-  var rate_table = RateTable {}, seen = Set<(Text, Text)>()
+  var rates = Map<(Int, Int?), Rate>(), oversized = Set<(Whole, Whole?)>()
   each_row(table_csv, ["age", "rate"], optional: ["policy_year"], row => {
     age = parse_age(cell(row, "age"))
-    policy_year =
-      parse_policy_year(if row.names.has("policy_year") { cell(row, "policy_year") } else { "" })
+    policy_year = parse_policy_year(optional_cell(row, "policy_year"))
     rate = parse_rate(cell(row, "rate"))
-    if seen.has((age, policy_year)) { fail Problem.repeated_rate(age, policy_year) }
-    seen.add((age, policy_year))
-    if key_of(age, policy_year) is some(key) { rate_table.rates[key] = rate }
+
+    // No day can need a row whose key is too large for an Int, so that's kept only to catch a
+    // repeat. Keying the table itself by Whole would slow down every slice's lookup.
+    is_new = match (age, policy_year) {
+      (:fits(years), none) => rates.put((years, none), rate) is none
+      (:fits(years), some(:fits(year))) => rates.put((years, year), rate) is none
+      else => oversized.add((age, policy_year))
+    }
+
+    if not is_new {
+      fail Problem.repeated_rate(age.digits(), policy_year?.digits())
+    }
   })
 
-  rate_table
+  RateTable { rates }
 }
 
-// Returns none if a number is too large for an Int. Its row is valid, but no day can need it.
-fn key_of(age: Str, policy_year: Str) -> (Int, Int?)? {
-  year: Int? = if policy_year.is_empty() { none } else { try policy_year.to_int() }
-  (try age.to_int(), year)
-}
+fn parse_age(text: Str) -> Whole { parse_whole(text) else fail Problem.bad_age(text) }
 
-fn parse_age(text: Str) -> Text {
-  if not is_digits(text) { fail Problem.bad_age(text) }
-  without_leading_zeros(text)
-}
-
-// A blank stays blank.
-fn parse_policy_year(text: Str) -> Text {
-  if text.is_empty() { return "" }
-  year = without_leading_zeros(text)
-  if not is_digits(text) or year == "0" { fail Problem.bad_policy_year(text) }
+// Returns none for a blank.
+fn parse_policy_year(text: Str) -> Whole? {
+  if text.is_empty() { return none }
+  year = parse_whole(text) else fail Problem.bad_policy_year(text)
+  if year == :fits(0) { fail Problem.bad_policy_year(text) }
   year
+}
+
+fn parse_whole(text: Str) -> Whole? {
+  if not is_digits(text) { return none }
+  if text.to_int() is some(number) { :fits(number) } else { :too_large(text.trim_start_chars("0")) }
+}
+
+fn Whole.digits(self) -> Text {
+  match self {
+    :fits(number) => "{number}"
+    :too_large(digits) => digits
+  }
 }
 
 fn parse_rate(text: Str) -> Rate {
@@ -63,9 +77,4 @@ fn parse_rate(text: Str) -> Rate {
 
 fn is_digits(text: Str) -> Bool {
   not text.is_empty() and text.bytes.all(byte => byte.is_digit())
-}
-
-fn without_leading_zeros(digits: Str) -> Text {
-  rest = digits.trim_start_chars("0")
-  if rest.is_empty() { "0" } else { rest }
 }

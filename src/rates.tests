@@ -90,6 +90,8 @@ test "a number that's too large for any day is checked like the others, and give
   huge = "18446744073709551617"  // 2^64 + 1
   rates = "{header}{huge},,0.1\n{huge}0,,0.1\n1,{huge},0.1\n"
   expect rate_in(rates, 1, 1) is none
-  expect refusal("{rates}0{huge},,0.1").starts_with("5: ")
+  expect refusal("{rates}0{huge},,0.1")
+    == "5: age {huge} with no policy year is on an earlier line too"
+  expect refusal("{rates}1,0{huge},0.1") == "5: age 1, policy year {huge} is on an earlier line too"
   expect refusal("{rates}2,{huge},x").starts_with("5: ")
 }
