@@ -88,8 +88,9 @@ pub fn each_row(
   }
 }
 
-// Runs the checks, and gives any problem that they find this line.
-fn on_line(line: Int, checks: fn() fails Problem) {
+// Runs the checks, and gives any problem that they find this line. It's inline since every row uses
+// it.
+inline fn on_line(line: Int, checks: fn() fails Problem) {
   checks() catch problem { fail BadLine { line, problem } }
 }
 

@@ -103,10 +103,9 @@ fn Totals.add_exposure(edit self, study: Study, policy: Policy, dimensions: [Dim
     invariant every done in pieces[..at] { not expected.lacks_rate(study, done.group) }
 
     proof expected.first_missing_is_lowest(study, policy, pieces, at)
-    rate_days = expected.rate_days(study, slice)
     edit row = @rows.get_or_insert(row_key(slice.group, dimensions), Tally {})
     row.days += slice.period.days()
-    row.rate_days += rate_days
+    if study.rate_table is not none { row.rate_days += expected.rate_days(study, slice) }
   }
 
   proof slices_are_the_exposure(self, old self, study, policy, pieces, dimensions)
