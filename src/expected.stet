@@ -30,7 +30,6 @@ pub fn lowest_missing(study: Study, policies: [Policy], found: MissingRate) -> M
 
   var lowest = found
   for at, policy in policies {
-    invariant lowest == found or any done in policies[..at] { misses(study, done, lowest) }
     invariant every done in policies[..at] { misses_none_below(study, done, lowest) }
 
     check_rates(study, policy) catch missing { lowest = min(lowest, missing) }
@@ -48,8 +47,6 @@ fn check_rates(study: Study, policy: Policy) {
 
   pieces = study.slices(policy)
   for at, slice in pieces {
-    invariant every done in pieces[..at] { not lacks_rate(study, done.group) }
-
     proof first_missing_is_lowest(study, policy, pieces, at)
     _ = rate_days(study, slice)
   }

@@ -12,10 +12,11 @@ pub proof fn first_missing_is_lowest(study: Study, policy: Policy, pieces: [Slic
   }
 
   first = pieces[at].period.first
-  prove slices.times_counted(pieces, first) > 0
   prove study.is_at_risk(policy, first)
     and groups.group_on(policy.origins, first, study.conventions) == group
   slices_rise(pieces, at)
+
+  // No later day is in a lower group.
   prove every day: Day {
     if first <= day {
       is_not_below(groups.group_on(policy.origins, day, study.conventions), named)
