@@ -177,8 +177,8 @@ These hold for every history, study window, convention, number of days of grace 
 - **Rows and the total.** Each row has the days, claims and rates that you'd get by going through the
   covered days and claims one at a time, and putting each in the group that applied on its date. Every
   row has exposure, and the total has each of those days, rates and claims once.
-- **Missing rates.** Adding up a study fails exactly when its table has no rate for a covered day
-  inside it. It names the lowest such age, and then that age's lowest such policy year.
+- **Missing rates.** Adding up a study, or listing a trace's slices, fails exactly when one of its
+  covered days has no rate. It names the lowest such age, and then that age's lowest such policy year.
 - **Claims that aren't counted.** Each is "outside the study" if its date is, and otherwise "not
   covered", and the report's count of each kind is exact. A trace words its verdicts by the same rules.
   It counts a claim exactly when a slice has its date, and then at that slice's age and policy year.
